@@ -1,0 +1,13 @@
+# Notes
+
+## Open questions
+- SPEC.md doesn't say what a checker should do when it's given no samples. It tries the laws that it still can, and returns none if they hold, as for any other pass.
+- SPEC.md doesn't say whether an update may change a part's type. It may not: a path writes the type that it reads.
+
+## Rules that must always hold
+1. Through a lawful lens I read back what I wrote, writing back what I read changes nothing, and the later of two writes wins.
+2. A prism that doesn't match leaves my value alone.
+3. A traversal touches only its targets.
+4. If I join lawful paths, I get a lawful path.
+5. An update gives me a new value, and the one that I still hold stays as it was.
+6. If my samples break a law, by my own equality, the checker tells me, and it never accuses a lawful path.
