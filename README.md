@@ -1,0 +1,3 @@
+# optics
+
+Lenses, prisms and traversals: composable ways to read and update parts of nested immutable values.

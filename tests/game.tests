@@ -1,0 +1,20 @@
+// A user's types and paths, which the other tests share.
+import optics { lens }
+
+pub data Stats { health: Int, armor: Int }
+pub data Fighter { name: Text, stats: Stats }
+
+// A failure for closures to stop with.
+pub data Refused { at: Int }
+
+pub fn fighter(name: Str, health: Int) -> Fighter {
+  Fighter { name, stats: Stats { health, armor: 2 } }
+}
+
+fn health_of(stats: Stats) -> Int { stats.health }
+fn with_health(stats: Stats, health: Int) -> Stats { Stats { ..stats, health } }
+pub const health_lens = lens(health_of, with_health)
+
+fn name_of(fighter: Fighter) -> Text { fighter.name }
+fn with_name(take fighter: Fighter, take name: Text) -> Fighter { Fighter { ..fighter, name } }
+pub const name_lens = lens(name_of, with_name)
