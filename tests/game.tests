@@ -3,6 +3,7 @@ import optics { lens }
 
 pub data Stats { health: Int, armor: Int }
 pub data Fighter { name: Text, stats: Stats }
+pub data World { hero: Fighter, enemies: List<Fighter> }
 
 // A failure for closures to stop with.
 pub data Refused { at: Int }
@@ -18,3 +19,11 @@ pub const health_lens = lens(health_of, with_health)
 fn name_of(fighter: Fighter) -> Text { fighter.name }
 fn with_name(take fighter: Fighter, take name: Text) -> Fighter { Fighter { ..fighter, name } }
 pub const name_lens = lens(name_of, with_name)
+
+fn stats_of(fighter: Fighter) -> Stats { fighter.stats }
+fn with_stats(take fighter: Fighter, stats: Stats) -> Fighter { Fighter { ..fighter, stats } }
+pub const stats_lens = lens(stats_of, with_stats)
+
+fn hero_of(world: World) -> Fighter { world.hero }
+fn with_hero(take world: World, take hero: Fighter) -> World { World { ..world, hero } }
+pub const hero_lens = lens(hero_of, with_hero)
