@@ -6,7 +6,8 @@ pub type Then<Whole: Owned + Copy, Outer: Traversal<Whole>, Inner: Traversal<Out
   inner: Inner,
 }
 
-// Returns the path that follows this one, and then `inner` from each of its targets.
+// Returns the path that follows this one, and then `inner` from each of its targets. Two lenses
+// make a lens, two prisms make a prism, and any other pair makes a traversal.
 pub fn Traversal.then<Self: Traversal<Whole>, Whole: Owned + Copy, Inner: Traversal<Self.Part>>(
   take self,
   take inner: Inner,
@@ -26,15 +27,22 @@ pub Then<Whole: Owned + Copy, Outer: Traversal<Whole>, Inner: Traversal<Outer.Pa
 
 pub Then<Whole: Owned + Copy, Outer: Lens<Whole>, Inner: Lens<Outer.Part>> is Lens<Whole> {}
 
+pub Then<Whole: Owned + Copy, Outer: Prism<Whole>, Inner: Prism<Outer.Part>> is Prism<Whole> {
+  fn build(self, take part: Inner.Part) -> Whole { @outer.build(@inner.build(part)) }
+}
+
 // What `identity` returns.
 pub type Identity<Whole: Owned + Copy> {}
 
 // Returns the path whose one target is the whole itself.
 pub fn identity<Whole: Owned + Copy>() -> Identity<Whole> { Identity {} }
 
-pub Identity<Whole: Owned + Copy> is Traversal<Whole>, Lens<Whole> {
+pub Identity<Whole: Owned + Copy> is Traversal<Whole>, Lens<Whole>, Prism<Whole> {
   fn each<E>(self, whole: Whole, visit: fn(Whole) fails E) fails E { visit(whole) }
+
   fn update<E>(self, edit whole: Whole, change: fn(edit Whole) fails E) fails E {
     change(edit whole)
   }
+
+  fn build(self, take part: Whole) -> Whole { part }
 }

@@ -1,9 +1,11 @@
 // A user's types and paths, which the other tests share.
-import optics { lens }
+import optics { lens, prism }
 
 pub data Stats { health: Int, armor: Int }
 pub data Fighter { name: Text, stats: Stats }
 pub data World { hero: Fighter, enemies: List<Fighter> }
+pub type Loot = gold(Int) | gear(Stats)
+pub type Tile = floor | chest(Loot)
 
 // A failure for closures to stop with.
 pub data Refused { at: Int }
@@ -27,3 +29,24 @@ pub const stats_lens = lens(stats_of, with_stats)
 fn hero_of(world: World) -> Fighter { world.hero }
 fn with_hero(take world: World, take hero: Fighter) -> World { World { ..world, hero } }
 pub const hero_lens = lens(hero_of, with_hero)
+
+fn gold_in(loot: Loot) -> Int? {
+  if loot is :gold(coins) { coins } else { none }
+}
+
+fn as_gold(coins: Int) -> Loot { :gold(coins) }
+pub const gold_prism = prism(gold_in, as_gold)
+
+fn gear_in(loot: Loot) -> Stats? {
+  if loot is :gear(stats) { stats } else { none }
+}
+
+fn as_gear(stats: Stats) -> Loot { :gear(stats) }
+pub const gear_prism = prism(gear_in, as_gear)
+
+fn loot_in(tile: Tile) -> Loot? {
+  if tile is :chest(loot) { loot } else { none }
+}
+
+fn as_chest(take loot: Loot) -> Tile { :chest(loot) }
+pub const chest_prism = prism(loot_in, as_chest)
