@@ -6,7 +6,7 @@ pub module
 
 must only panic explicitly
 
-part parts/lenses, parts/prisms, parts/joining
+part parts/lenses, parts/prisms, parts/traversals, parts/joining
 
 // A path from a Whole to any number of targets. Every path is one, so these members and the methods
 // below work on all of them.
@@ -57,4 +57,21 @@ pub fn Traversal.first<Self: Traversal<Whole>, Whole: Owned + Copy>(
   }) catch _ {}
 
   found
+}
+
+// Returns a copy of each target, in order.
+pub fn Traversal.targets<Self: Traversal<Whole>, Whole: Owned + Copy>(
+  self,
+  whole: Whole,
+) -> List<Self.Part> {
+  var found = List<Self.Part>()
+  @each(whole, target => found.push(target))
+  found
+}
+
+// Returns the number of targets.
+pub fn Traversal.count<Self: Traversal<Whole>, Whole: Owned + Copy>(self, whole: Whole) -> Int {
+  var seen = 0
+  @each(whole, _ => seen += 1)
+  seen
 }

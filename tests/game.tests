@@ -1,5 +1,5 @@
 // A user's types and paths, which the other tests share.
-import optics { lens, prism }
+import optics { lens, prism, traversal }
 
 pub data Stats { health: Int, armor: Int }
 pub data Fighter { name: Text, stats: Stats }
@@ -50,3 +50,11 @@ fn loot_in(tile: Tile) -> Loot? {
 
 fn as_chest(take loot: Loot) -> Tile { :chest(loot) }
 pub const chest_prism = prism(loot_in, as_chest)
+
+fn enemies_of(world: World) -> List<Fighter> { world.enemies }
+
+fn with_enemies(take world: World, take enemies: List<Fighter>) -> World {
+  World { ..world, enemies }
+}
+
+pub const each_enemy = traversal(enemies_of, with_enemies)
