@@ -6,7 +6,7 @@ pub module
 
 must only panic explicitly
 
-part parts/lenses, parts/prisms, parts/traversals, parts/joining, parts/collections
+part parts/lenses, parts/prisms, parts/traversals, parts/joining, parts/collections, parts/wrappers
 
 // A path from a Whole to any number of targets. Every path is one, so these members and the methods
 // below work on all of them.
