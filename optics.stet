@@ -6,7 +6,13 @@ pub module
 
 must only panic explicitly
 
-part parts/lenses, parts/prisms, parts/traversals, parts/joining, parts/collections, parts/wrappers
+part parts/lenses
+part parts/prisms
+part parts/traversals
+part parts/joining
+part parts/collections
+part parts/wrappers
+part parts/trees
 
 // A path from a Whole to any number of targets. Every path is one, so these members and the methods
 // below work on all of them.
