@@ -1,0 +1,145 @@
+// Checkers that try the laws on a user's samples. Each returns the first counterexample that it
+// finds. If it returns none, that proves nothing about other values.
+
+part of optics
+
+// Tries the laws that every path should keep. In each of `wholes`, it writes each of `parts` to all
+// the targets, and then deals them out in turn from each starting point. It tries every pair of
+// those writes, so its time grows with the square of the number of parts.
+pub fn Traversal.check_traversal<Self: Traversal<Whole>, Whole: Owned + Copy>(
+  self,
+  wholes: [Whole],
+  parts: [Self.Part],
+  same_whole: fn(Whole, Whole) -> Bool = equal,
+  same_part: fn(Self.Part, Self.Part) -> Bool = equal,
+) -> Counterexample<Whole, Self.Part>? {
+  for whole in wholes {
+    found = check_reach(self, whole, same_part)
+      else check_write_back(self, whole, same_whole)
+      else check_writes(self, whole, parts, same_whole, same_part)
+    if found is not none { return found }
+  }
+
+  none
+}
+
+// The equality that the checkers use if they aren't given one.
+pub fn equal<T: Equal>(a: T, b: T) -> Bool { a == b }
+
+// A hand-written path says where its targets are twice, and the two could disagree.
+fn check_reach<P: Traversal<Whole>, Whole: Owned + Copy>(
+  path: P,
+  whole: Whole,
+  same_part: fn(P.Part, P.Part) -> Bool,
+) -> Counterexample<Whole, P.Part>? {
+  shown = path.targets(whole)
+  var scratch = copy whole, reached = List<P.Part>()
+  path.update(edit scratch, (edit target) => reached.push(target))
+  if are_same(shown, reached, same_part) { return none }
+  Counterexample { law: :same_targets, whole, writes: [], mismatch: :targets(shown, reached) }
+}
+
+fn check_write_back<P: Traversal<Whole>, Whole: Owned + Copy>(
+  path: P,
+  whole: Whole,
+  same_whole: fn(Whole, Whole) -> Bool,
+) -> Counterexample<Whole, P.Part>? {
+  original = path.targets(whole)
+  found = write(path, whole, original)
+  if same_whole(whole, found) { return none }
+  law: Law = if original.is_empty() { :left_alone } else { :write_back }
+  Counterexample { law, whole, writes: [original], mismatch: :wholes(whole, found) }
+}
+
+fn check_writes<P: Traversal<Whole>, Whole: Owned + Copy>(
+  path: P,
+  whole: Whole,
+  parts: [P.Part],
+  same_whole: fn(Whole, Whole) -> Bool,
+  same_part: fn(P.Part, P.Part) -> Bool,
+) -> Counterexample<Whole, P.Part>? {
+  original = path.targets(whole)
+  trials = trial_writes(parts, original.size).map(written => (written, write(path, whole, written)))
+
+  // This comes first, since a second write only makes sense if the first kept the targets.
+  for (written, changed) in trials {
+    found = path.targets(changed)
+    if not are_same(written, found, same_part) {
+      return Counterexample {
+        law: :read_back,
+        whole,
+        writes: [written],
+        mismatch: :targets(written, found),
+      }
+    }
+  }
+
+  for (earlier, changed) in trials {
+    for (later, expected) in trials {
+      found = write(path, changed, later)
+      if not same_whole(expected, found) {
+        return Counterexample {
+          law: :last_write_wins,
+          whole,
+          writes: [earlier, later],
+          mismatch: :wholes(expected, found),
+        }
+      }
+    }
+  }
+
+  for (written, changed) in trials {
+    found = write(path, changed, original)
+    if not same_whole(whole, found) {
+      return Counterexample {
+        law: :only_targets,
+        whole,
+        writes: [written, original],
+        mismatch: :wholes(whole, found),
+      }
+    }
+  }
+
+  none
+}
+
+// Equal parts expose a path that merges duplicates, and different ones a path that reorders its
+// targets or reaches one twice.
+fn trial_writes<Part: Owned + Copy>(parts: [Part], target_count: Size) -> List<List<Part>> {
+  if target_count == 0 { return [] }
+  var writes = parts.map(part => List.filled(target_count, part))
+  if target_count > 1 and parts.size > 1 {
+    for start in 0..parts.size {
+      writes.push(List.filled_by(target_count, at => parts[(start + at) % parts.size]))
+    }
+  }
+
+  writes
+}
+
+// Writes one part to each target, in order. An unlawful path may reach more targets than it showed.
+// Those keep their values, so that a law can report what comes of it.
+fn write<P: Traversal<Whole>, Whole: Owned + Copy>(
+  path: P,
+  whole: Whole,
+  parts: [P.Part],
+) -> Whole {
+  var changed = whole, next = 0
+  path.update(edit changed, (edit target) => {
+    if parts.get(next) is some(part) {
+      target = part
+      next += 1
+    }
+  })
+
+  changed
+}
+
+fn are_same<Part>(a: [Part], b: [Part], same_part: fn(Part, Part) -> Bool) -> Bool {
+  if a.size != b.size { return false }
+  for at, part in a {
+    if not same_part(part, b[at]) { return false }
+  }
+
+  true
+}
