@@ -23,6 +23,71 @@ pub fn Traversal.check_traversal<Self: Traversal<Whole>, Whole: Owned + Copy>(
   none
 }
 
+// Tries a traversal's laws, and that each of `wholes` has exactly one target.
+pub fn Lens.check_lens<Self: Lens<Whole>, Whole: Owned + Copy>(
+  self,
+  wholes: [Whole],
+  parts: [Self.Part],
+  same_whole: fn(Whole, Whole) -> Bool = equal,
+  same_part: fn(Self.Part, Self.Part) -> Bool = equal,
+) -> Counterexample<Whole, Self.Part>? {
+  for whole in wholes {
+    count = @count(whole)
+    if count != 1 {
+      return Counterexample { law: :one_target, whole, writes: [], mismatch: :target_count(count) }
+    }
+  }
+
+  @check_traversal(wholes, parts, same_whole, same_part)
+}
+
+// Tries a traversal's laws, that each of `wholes` has at most one target, and that matching and
+// building undo each other.
+pub fn Prism.check_prism<Self: Prism<Whole>, Whole: Owned + Copy>(
+  self,
+  wholes: [Whole],
+  parts: [Self.Part],
+  same_whole: fn(Whole, Whole) -> Bool = equal,
+  same_part: fn(Self.Part, Self.Part) -> Bool = equal,
+) -> Counterexample<Whole, Self.Part>? {
+  for whole in wholes {
+    count = @count(whole)
+    if count > 1 {
+      return Counterexample {
+        law: :at_most_one_target,
+        whole,
+        writes: [],
+        mismatch: :target_count(count),
+      }
+    }
+
+    found = @build(@first(whole) else continue)
+    if not same_whole(whole, found) {
+      return Counterexample {
+        law: :match_then_build,
+        whole,
+        writes: [],
+        mismatch: :wholes(whole, found),
+      }
+    }
+  }
+
+  for part in parts {
+    whole = @build(part)
+    found = @targets(whole)
+    if not are_same([part], found, same_part) {
+      return Counterexample {
+        law: :build_then_match,
+        whole,
+        writes: [],
+        mismatch: :targets([part], found),
+      }
+    }
+  }
+
+  @check_traversal(wholes, parts, same_whole, same_part)
+}
+
 // The equality that the checkers use if they aren't given one.
 pub fn equal<T: Equal>(a: T, b: T) -> Bool { a == b }
 

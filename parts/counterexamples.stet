@@ -2,25 +2,30 @@
 
 part of optics
 
-pub table Law     | wording: Str {
-  same_targets    | "update reaches the targets that each shows"
-  left_alone      | "a value with no target is left alone"
-  write_back      | "writing back what you read changes nothing"
-  read_back       | "you read back what you wrote"
-  last_write_wins | "the later of two writes wins"
-  only_targets    | "a write touches only its targets, so restoring them undoes it"
+pub table Law        | wording: Str {
+  same_targets       | "update reaches the targets that each shows"
+  left_alone         | "a value with no target is left alone"
+  write_back         | "writing back what you read changes nothing"
+  read_back          | "you read back what you wrote"
+  last_write_wins    | "the later of two writes wins"
+  only_targets       | "a write touches only its targets, so restoring them undoes it"
+  one_target         | "a lens has exactly one target"
+  at_most_one_target | "a prism has at most one target"
+  build_then_match   | "a prism matches what it builds, and gives back the part"
+  match_then_build   | "building from what a prism matched gives back the whole"
 }
 
 // What a law called for, and what the path did instead.
 pub type Mismatch<Whole: Owned + Copy, Part: Owned + Copy> =
   | targets(expected: List<Part>, found: List<Part>)
   | wholes(expected: Whole, found: Whole)
+  | target_count(found: Int)
 
 // A law that a path breaks, and the steps that show it.
 pub data Counterexample<Whole: Owned + Copy, Part: Owned + Copy> {
   law: Law,
 
-  // The value to start from.
+  // The value to start from. It's one of the samples, or else a prism built it from one.
   whole: Whole,
 
   // The writes to make, in order. Each has one part for each target.
@@ -37,6 +42,7 @@ Counterexample<Whole: Owned + Copy + Shown, Part: Owned + Copy + Shown> is Shown
       :targets(expected, found) =>
         "  expected the targets {listed(expected)}\n  found {listed(found)}"
       :wholes(expected, found) => "  expected {expected}\n  found {found}"
+      :target_count(found) => "  found {found.with_noun("target", "targets")}"
     }
   }
 }
