@@ -16,7 +16,7 @@ part parts/trees, parts/counterexamples, parts/checkers
 
 // A path from a Whole to any number of targets. Every path is one, so these members and the methods
 // below work on all of them.
-pub trait Traversal<Whole: Owned + Copy> {
+pub trait Traversal<Whole: Owned + Copy>: Copy {
   type Part: Owned + Copy
 
   // Shows each target to `visit`, in order, and stops if that fails.

@@ -39,3 +39,12 @@ test "a failure comes out through every layer" {
   world = World { hero: fighter("Ann", 9), enemies: [] }
   expect hero_health.modify(world, at => fail Refused { at }) fails Refused { at: 9 }
 }
+
+fn health_and_stats(world: World, stats: any Traversal<World> of Stats) -> (Int?, Stats?) {
+  (stats.then(health_lens).first(world), stats.first(world))
+}
+
+test "a function can extend a path that it's given, and still use the original" (world: World) {
+  stats = world.hero.stats
+  expect health_and_stats(world, hero_lens.then(stats_lens)) == (stats.health, stats)
+}
