@@ -1,0 +1,145 @@
+// This file is only here for its proofs, and the package's users can't import it.
+//
+// A function that's given to a proof here may be any that a user could store. Ints stand for the
+// user's types, whose values the package can only pass along.
+import ./optics { FunctionLens, FunctionPrism, Lens, Prism, Traversal }
+
+// A path does just what its user's functions say.
+
+pub data LensFunctions { read_part: fn(Int) -> Int, with_part: fn(take Int, take Int) -> Int }
+pub data PrismFunctions { match_part: fn(Int) -> Int?, from_part: fn(take Int) -> Int }
+
+pub proof fn a_lens_follows_its_functions(user: LensFunctions, whole: Int, part: Int) {
+  spec lens = optics.lens(user.read_part, user.with_part)
+
+  claim lens.get(whole) == user.read_part(whole)
+  claim lens.first(whole) == user.read_part(whole)
+  claim lens.set(whole, part) == user.with_part(whole, part)
+}
+
+pub proof fn a_prism_follows_its_functions(user: PrismFunctions, whole: Int, part: Int) {
+  spec prism = optics.prism(user.match_part, user.from_part)
+
+  claim prism.first(whole) == user.match_part(whole)
+  claim prism.build(part) == user.from_part(part)
+  claim if user.match_part(whole) is not none { prism.set(whole, part) == user.from_part(part) }
+
+  // This holds even if the functions break the laws.
+  claim if user.match_part(whole) is none { prism.set(whole, part) == whole }
+}
+
+// The laws of a path that has at most one target.
+
+pub type AnyLens = FunctionLens<Int, Int>
+pub type AnyPrism = FunctionPrism<Int, Int>
+
+spec fn keeps_laws_at<P: Traversal<Int> of Int>(
+  path: P,
+  whole: Int,
+  earlier: Int,
+  later: Int,
+) -> Bool {
+  target = path.first(whole) else return path.set(whole, earlier) == whole
+
+  path.first(path.set(whole, earlier)) == earlier
+    and path.set(whole, target) == whole
+    and path.set(path.set(whole, earlier), later) == path.set(whole, later)
+}
+
+spec fn keeps_laws<P: Traversal<Int> of Int>(path: P) -> Bool {
+  every whole: Int {
+    every earlier: Int {
+      every later: Int { keeps_laws_at(path, whole, earlier, later) }
+    }
+  }
+}
+
+spec fn round_trips_at<P: Prism<Int> of Int>(prism: P, whole: Int, part: Int) -> Bool {
+  prism.first(prism.build(part)) == part
+    and if prism.first(whole) is some(target) { prism.build(target) == whole } else { true }
+}
+
+spec fn round_trips<P: Prism<Int> of Int>(prism: P) -> Bool {
+  every whole: Int {
+    every part: Int { round_trips_at(prism, whole, part) }
+  }
+}
+
+// Joining lawful paths gives a lawful path.
+
+proof fn joining_keeps_laws_at<Outer: Traversal<Int> of Int, Inner: Traversal<Int> of Int>(
+  outer: Outer,
+  inner: Inner,
+  whole: Int,
+  earlier: Int,
+  later: Int,
+) {
+  require keeps_laws(outer), keeps_laws(inner)
+  claim keeps_laws_at(outer.then(inner), whole, earlier, later)
+
+  prove keeps_laws_at(outer, whole, earlier, later)
+
+  if outer.first(whole) is some(middle) {
+    prove keeps_laws_at(inner, middle, earlier, later)
+    prove keeps_laws_at(outer, whole, inner.set(middle, earlier), inner.set(middle, later))
+  }
+}
+
+pub proof fn lens_then_lens(outer: AnyLens, inner: AnyLens, whole: Int, earlier: Int, later: Int) {
+  require keeps_laws(outer), keeps_laws(inner)
+  claim keeps_laws_at(outer.then(inner), whole, earlier, later)
+  claim outer.then(inner).get(whole) == inner.get(outer.get(whole))
+
+  joining_keeps_laws_at(outer, inner, whole, earlier, later)
+}
+
+pub proof fn lens_then_prism(
+  outer: AnyLens,
+  inner: AnyPrism,
+  whole: Int,
+  earlier: Int,
+  later: Int,
+) {
+  require keeps_laws(outer), keeps_laws(inner)
+  claim keeps_laws_at(outer.then(inner), whole, earlier, later)
+  claim outer.then(inner).first(whole) == inner.first(outer.get(whole))
+
+  joining_keeps_laws_at(outer, inner, whole, earlier, later)
+}
+
+pub proof fn prism_then_lens(
+  outer: AnyPrism,
+  inner: AnyLens,
+  whole: Int,
+  earlier: Int,
+  later: Int,
+) {
+  require keeps_laws(outer), keeps_laws(inner)
+  claim keeps_laws_at(outer.then(inner), whole, earlier, later)
+  claim outer.then(inner).first(whole) == outer.first(whole).map(middle => inner.get(middle))
+
+  joining_keeps_laws_at(outer, inner, whole, earlier, later)
+}
+
+pub proof fn prism_then_prism(
+  outer: AnyPrism,
+  inner: AnyPrism,
+  whole: Int,
+  earlier: Int,
+  later: Int,
+) {
+  require keeps_laws(outer), keeps_laws(inner)
+  claim keeps_laws_at(outer.then(inner), whole, earlier, later)
+  claim outer.then(inner).first(whole)
+    == if outer.first(whole) is some(middle) { inner.first(middle) } else { none }
+
+  joining_keeps_laws_at(outer, inner, whole, earlier, later)
+}
+
+pub proof fn joined_prisms_round_trip(outer: AnyPrism, inner: AnyPrism, whole: Int, part: Int) {
+  require round_trips(outer), round_trips(inner)
+  claim round_trips_at(outer.then(inner), whole, part)
+
+  prove round_trips_at(outer, whole, inner.build(part))
+  prove round_trips_at(inner, outer.first(whole) else whole, part)
+}
