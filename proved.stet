@@ -143,3 +143,61 @@ pub proof fn joined_prisms_round_trip(outer: AnyPrism, inner: AnyPrism, whole: I
   prove round_trips_at(outer, whole, inner.build(part))
   prove round_trips_at(inner, outer.first(whole) else whole, part)
 }
+
+// The ready-made steps touch only their targets.
+
+pub proof fn items_writes_each_item(list: List<Int>, inner: AnyLens, part: Int) {
+  spec items = optics.identity<List<Int>>().items()
+
+  claim items.set(list, part) == list.map(_ => part)
+  claim items.then(inner).set(list, part) == list.map(item => inner.set(item, part))
+}
+
+pub proof fn at_touches_one_item(list: List<Int>, index: Int, part: Int) {
+  spec at = optics.identity<List<Int>>().at(index)
+  spec changed = at.set(list, part)
+
+  claim at.first(list) == list.get(index)
+  claim changed.size == list.size
+  claim every i in 0..list.size {
+    changed[i] == if i == index { part } else { list[i] }
+  }
+}
+
+pub proof fn key_touches_one_value(map: Map<Int, Int>, key: Int, part: Int, other: Int) {
+  spec path = optics.identity<Map<Int, Int>>().key(key)
+
+  claim path.first(map) == map.get(key)
+  claim path.set(map, part).get(other)
+    == if other == key and map.has(key) { part } else { map.get(other) }
+}
+
+pub proof fn entry_touches_one_key(map: Map<Int, Int>, key: Int, part: Int?, other: Int) {
+  spec entry = optics.identity<Map<Int, Int>>().entry(key)
+
+  claim entry.get(map) == map.get(key)
+  claim entry.set(map, part).get(other) == if other == key { part } else { map.get(other) }
+}
+
+// A checker doesn't miss these faults in its samples.
+
+pub proof fn check_lens_sees_a_bad_write_back(
+  lens: AnyLens,
+  wholes: List<Int>,
+  parts: List<Int>,
+  whole: Int,
+) {
+  require wholes.has(whole)
+  claim if lens.check_lens(wholes, parts) returns none { lens.set(whole, lens.get(whole)) == whole }
+}
+
+pub proof fn check_prism_sees_a_bad_round_trip(
+  prism: AnyPrism,
+  wholes: List<Int>,
+  parts: List<Int>,
+  whole: Int,
+  part: Int,
+) {
+  require wholes.has(whole), parts.has(part)
+  claim if prism.check_prism(wholes, parts) returns none { round_trips_at(prism, whole, part) }
+}
