@@ -1,0 +1,16 @@
+import system { FakeLog, FakeStdout }
+
+test "a variable is substituted, and the constants are folded" {
+  var stdout = FakeStdout.new()
+  with Console = edit stdout, Log = FakeLog.new() { main() }
+  expect stdout.out.utf8_lossy().lines() == [
+    "((x * (y + -2)) + (y * 4)) uses x and y",
+    "With y = 3, it's ((x * (3 + -2)) + (3 * 4))",
+    "That folds to (x + 12)",
+  ]
+}
+
+test "the pass's paths are lawful" (terms: List<Term>, a: Term, b: Term, name: Text) {
+  expect operands.check_traversal(terms, [a, b]) is none
+  expect variable.check_prism(terms, [name]) is none
+}
