@@ -191,13 +191,24 @@ pub proof fn check_lens_sees_a_bad_write_back(
   claim if lens.check_lens(wholes, parts) returns none { lens.set(whole, lens.get(whole)) == whole }
 }
 
-pub proof fn check_prism_sees_a_bad_round_trip(
+pub proof fn check_prism_sees_a_bad_match(
   prism: AnyPrism,
   wholes: List<Int>,
   parts: List<Int>,
   whole: Int,
+) {
+  require wholes.has(whole)
+  claim if prism.check_prism(wholes, parts) returns none and prism.first(whole) is some(part) {
+    prism.build(part) == whole
+  }
+}
+
+pub proof fn check_prism_sees_a_bad_build(
+  prism: AnyPrism,
+  wholes: List<Int>,
+  parts: List<Int>,
   part: Int,
 ) {
-  require wholes.has(whole), parts.has(part)
-  claim if prism.check_prism(wholes, parts) returns none { round_trips_at(prism, whole, part) }
+  require parts.has(part)
+  claim if prism.check_prism(wholes, parts) returns none { prism.first(prism.build(part)) == part }
 }
