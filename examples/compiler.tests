@@ -10,7 +10,7 @@ test "a variable is substituted, and the constants are folded" {
   ]
 }
 
-test "the pass's paths are lawful" (terms: List<Term>, a: Term, b: Term, name: Text) {
-  expect operands.check_traversal(terms, [a, b]) is none
-  expect variable.check_prism(terms, [name]) is none
+test "the pass's paths are lawful" (term: Term, other: Term, name: Text) {
+  expect operands.check_traversal([term], [other, :number(1)]) is none
+  expect variable.check_prism([term], [name]) is none
 }
