@@ -11,3 +11,9 @@
 4. If I join lawful paths, I get a lawful path.
 5. An update gives me a new value, and the one that I still hold stays as it was.
 6. If my samples break a law, by my own equality, the checker tells me, and it never accuses a lawful path.
+
+## Other rules
+- Writing a new key through `entry` adds it at the end of the Map, and removing one keeps the others in order.
+- `traversal`'s `with_parts` always gets as many parts as were listed, and isn't called if there were none.
+- `rewrite` doesn't rewrite a replacement again.
+- For each sample whole, a checker writes each sample part to all the targets, and also deals the parts out in turn. It doesn't try every combination of parts and targets.

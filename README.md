@@ -1,3 +1,138 @@
 # optics
 
-Lenses, prisms and traversals: composable ways to read and update parts of nested immutable values.
+Lenses, prisms and traversals for Stet: composable ways to read and update parts of nested immutable values, with checkers for the laws that keep updates predictable.
+
+You write small functions that take one layer of your own type apart and rebuild it. The package turns them into *paths*, which you can join, keep in constants and pass around. To add it to a project, run `stet add DIR me/optics`, where DIR is this folder.
+
+```stet
+// A path's methods come from these traits, so import the ones that you use by name.
+import me/optics { Lens, Traversal, lens, prism }
+
+type Loot = gold(Int) | key
+data Chest { label: Text, loot: List<Loot> }
+
+fn loot_of(chest: Chest) -> List<Loot> { chest.loot }
+fn with_loot(take chest: Chest, take loot: List<Loot>) -> Chest { Chest { ..chest, loot } }
+
+fn gold_in(loot: Loot) -> Int? { if loot is :gold(coins) { coins } else { none } }
+fn as_gold(coins: Int) -> Loot { :gold(coins) }
+
+const contents = lens(loot_of, with_loot)
+const all_gold = contents.items().then(prism(gold_in, as_gold))
+
+test "doubling the gold" {
+  chest = Chest { label: "oak", loot: [:gold(5), :key, :gold(1)] }
+  richer = all_gold.modify(chest, coins => coins * 2)
+  expect contents.get(richer) == [:gold(10), :key, :gold(2)]
+  expect all_gold.targets(chest) == [5, 1]  // The original hasn't changed.
+  expect all_gold.check_traversal([chest], [0, 7]) is none
+}
+```
+
+examples/game.stet updates a game's world, and examples/compiler.stet rewrites a syntax tree.
+
+## Making a path
+
+| Call | Kind | Its targets |
+|-|-|-|
+| `lens(read_part, with_part)` | Lens | A part that's always there |
+| `prism(match_part, from_part)` | Prism | What one case of a variant holds |
+| `traversal(list_parts, with_parts)` | Traversal | Any number of parts |
+| `identity<T>()` | Lens and Prism | The whole itself, as a start for the steps below |
+
+A path stores its functions, so they have to be named ones and not closures. They can carry arguments, as in `is_named(_, "Rat")`. Wholes and parts can be of any type that's Owned and Copy, and a path writes the type that it reads.
+
+These methods make a longer path:
+
+| Step | Kind | Goes on to |
+|-|-|-|
+| `.then(path)` | that path's | Its targets |
+| `.items()`, `.at(index)` | Traversal | Every item of a List, or one if the index is in range |
+| `.values()`, `.key(key)` | Traversal | Every value of a Map, or one if the key is there |
+| `.entry(key)` | Lens | A Map's value as an optional, so that a write can add or remove the key |
+| `.present()` | Prism | The value in an optional |
+| `.left()`, `.right()` | Lens | Half of a pair |
+| `.frozen()` | Lens | The value in a Frozen |
+| `.filter(test)` | Traversal | The same targets, if they pass the test |
+| `.plus(path)` | Traversal | The same targets, and then those of another path from the same whole |
+
+A path is a Lens if all of its steps are, and a Prism if all of its steps are. Every path is a Traversal. Steps that don't fit together don't compile.
+
+Two steps are lawful only with care. A write through `filter` has to leave its targets passing the test, and the two sides of `plus` have to reach separate parts.
+
+## Using a path
+
+| Call | What it does |
+|-|-|
+| `get(whole)` | Returns a Lens's target |
+| `build(part)` | Makes a whole from a Prism's part |
+| `first(whole)`, `targets(whole)`, `count(whole)` | Return the first target or none, all of them, or how many there are |
+| `each(whole, visit)` | Shows each target to a closure |
+| `set(whole, part)`, `modify(whole, change)` | Return a new whole, with every target replaced |
+| `update(edit whole, change)` | Edits the targets in a variable of yours |
+| `each_node(root, visit)` | Given a path from a node to its children, visits a whole tree, from the top down |
+| `rewrite(root, rule)` | Given the same, returns the tree with a rule applied once to each node, from the bottom up |
+
+A closure may fail, which stops the walk and passes the failure on. `modify` and `rewrite` then change nothing, but `update` may keep some of its edits.
+
+To take a path as a parameter, write its type as `any Traversal<World> of Int`, or the same with Lens or Prism.
+
+## A path that never copies
+
+A function that returns a part may have to copy it, and in a tree that can happen again at every level. For a large part or a deep tree, describe the step with a type, which reaches the part where it lies:
+
+```stet
+data Contents {}
+
+Contents is Traversal<Chest>, Lens<Chest> {
+  fn each<E>(self, chest: Chest, visit: fn(List<Loot>) fails E) fails E { visit(chest.loot) }
+
+  fn update<E>(self, edit chest: Chest, change: fn(edit List<Loot>) fails E) fails E {
+    change(edit chest.loot)
+  }
+}
+
+expect Contents {}.at(0).first(Chest { label: "tin", loot: [:key] }) == :key
+```
+
+Say `Lens` only if there's always exactly one target, since `get` panics if it finds none. A `Prism` also needs a `build`.
+
+## Checking the laws
+
+`check_lens`, `check_prism` and `check_traversal` are methods of a path. Each takes sample wholes and sample parts, and returns the first `Counterexample` that it finds, or none. **Passing proves nothing about other inputs,** so include the awkward ones. They compare with `==`, unless you pass your own `same_whole` or `same_part`.
+
+- **Every path:** You read back what you wrote, writing back what you read changes nothing, and the later of two writes wins. A value with no target is left alone, restoring the targets undoes a write, and `update` reaches what `each` shows.
+- **A lens** also has exactly one target.
+- **A prism** also has at most one, and matching and building undo each other.
+
+A Counterexample has the `law`, the `whole` to start from, the `writes` to make and the `mismatch` that results. It prints as those steps, if your types can be printed.
+
+```stet
+fn label_of(chest: Chest) -> Text { chest.label }
+fn with_loud_label(chest: Chest, label: Text) -> Chest { Chest { ..chest, label: label.upper_ascii() } }
+
+test "a setter that shouts isn't lawful, unless case doesn't matter" {
+  loud = lens(label_of, with_loud_label)
+  chests = [Chest { label: "OAK", loot: [] }]
+  expect loud.check_lens(chests, ["tin"])?.law == :read_back
+  expect loud.check_lens(chests, ["tin"], same_part: (a, b) => a.equals_no_case_ascii(b)) is none
+}
+```
+
+## What's proved
+
+The proofs are in proved.stet. They hold for any functions that you give to `lens` and `prism`, with Int standing in for your types, and for the calls that return.
+
+- A lens's `get` and `set`, and a prism's `first`, `set` and `build`, give just what your functions say.
+- `set` through one of those prisms leaves a value that it doesn't match alone, even if its functions are unlawful.
+- Joining two of those lenses or prisms, in any mix, keeps the three laws of reading and writing if both do, and `set` still leaves a value with no target alone. If matching and building undo each other in two prisms, they do in the joined prism too.
+- `set` through `items` writes every item, and through `at`, `key` or `entry` it writes its target and no other item or key's value. A Map's order is only tested.
+- If `check_lens` passes one of those lenses, writing back changes none of the sample wholes. If `check_prism` passes one of those prisms, matching and building undo each other on the samples. Both are proved only for `==`.
+
+## What's only tested
+
+- Joins that have a traversal, a path type of your own or more than two steps, and the other ready-made steps.
+- `modify`, `update`, `each`, `targets`, `count` and the tree walks, and what happens when a closure fails.
+- The rest of what the checkers catch, and that they never accuse a lawful path. Their verdicts are compared with the laws on about 70,000 small lenses and prisms, and each law has a broken path that has to be caught.
+
+The tree walks are recursive, so a tree that's too deep for the stack panics. They're tested to 10,000 levels, on a path that never copies.
