@@ -140,6 +140,7 @@ pub proof fn joined_prisms_round_trip(outer: AnyPrism, inner: AnyPrism, whole: I
   require round_trips(outer), round_trips(inner)
   claim round_trips_at(outer.then(inner), whole, part)
 
+  // The outer prism has to match what the inner one builds, and the inner one rebuild that match.
   prove round_trips_at(outer, whole, inner.build(part))
   prove round_trips_at(inner, outer.first(whole) else whole, part)
 }
