@@ -12,7 +12,9 @@ part parts/traversals
 part parts/joining
 part parts/collections
 part parts/wrappers
-part parts/trees, parts/counterexamples, parts/checkers
+part parts/trees
+part parts/counterexamples
+part parts/checkers
 
 // A path from a Whole to any number of targets. Every path is one, so these members and the methods
 // below work on all of them.
