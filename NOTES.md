@@ -1,6 +1,7 @@
 # Notes
 
 ## Open questions
+- Rule 6 doesn't say which writes count as "my samples" when a whole has several targets. Trying every way to give them the sample parts would take exponential time, so a checker tries the writes under "Other rules". A fault that needs some other mix of parts can be missed. With one target, nothing is left out.
 - SPEC.md doesn't say what a checker should do when it's given no samples. It tries the laws that it still can, and returns none if they hold, as for any other pass.
 - SPEC.md doesn't say whether an update may change a part's type. It may not: a path writes the type that it reads.
 
@@ -16,4 +17,5 @@
 - Writing a new key through `entry` adds it at the end of the Map, and removing one keeps the others in order.
 - `traversal`'s `with_parts` always gets as many parts as were listed, and isn't called if there were none.
 - `rewrite` doesn't rewrite a replacement again.
-- For each sample whole, a checker writes each sample part to all the targets, and also deals the parts out in turn. It doesn't try every combination of parts and targets.
+- For each sample whole, a checker writes each sample part to all the targets, and deals the parts out in turn from each starting point. It tries those writes alone, in every pair, and followed by restoring the targets.
+- It also reads back writes of each sample part to just some of the targets. So it catches a path that reaches one target twice, if any sample part differs from that target's value.

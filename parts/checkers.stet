@@ -5,7 +5,8 @@ part of optics
 
 // Tries the laws that every path should keep. In each of `wholes`, it writes each of `parts` to all
 // the targets, and then deals them out in turn from each starting point. It tries every pair of
-// those writes, so its time grows with the square of the number of parts.
+// those writes, so its time grows with the square of the number of parts. It also writes each part
+// to just some of the targets, which exposes a path that reaches one of them twice.
 pub fn Traversal.check_traversal<Self: Traversal<Whole>, Whole: Owned + Copy>(
   self,
   wholes: [Whole],
@@ -17,6 +18,7 @@ pub fn Traversal.check_traversal<Self: Traversal<Whole>, Whole: Owned + Copy>(
     found = check_reach(self, whole, same_part)
       else check_write_back(self, whole, same_whole)
       else check_writes(self, whole, parts, same_whole, same_part)
+      else check_partial_writes(self, whole, parts, same_part)
     if found is not none { return found }
   }
 
@@ -128,15 +130,8 @@ fn check_writes<P: Traversal<Whole>, Whole: Owned + Copy>(
 
   // This comes first, since a second write only makes sense if the first kept the targets.
   for (written, changed) in trials {
-    found = path.targets(changed)
-    if not are_same(written, found, same_part) {
-      return Counterexample {
-        law: :read_back,
-        whole,
-        writes: [written],
-        mismatch: :targets(written, found),
-      }
-    }
+    found = check_read_back(path, whole, written, changed, same_part)
+    if found is not none { return found }
   }
 
   for (earlier, changed) in trials {
@@ -168,8 +163,45 @@ fn check_writes<P: Traversal<Whole>, Whole: Owned + Copy>(
   none
 }
 
-// Equal parts expose a path that merges duplicates, and different ones a path that reorders its
-// targets or reaches one twice.
+// Writes each part to every other run of 1, 2, 4 and so on targets, and keeps the rest as they
+// were. Any two positions differ in some bit, so one of those writes changes one and keeps the
+// other. If both are really the same target, it can't be read back.
+fn check_partial_writes<P: Traversal<Whole>, Whole: Owned + Copy>(
+  path: P,
+  whole: Whole,
+  parts: [P.Part],
+  same_part: fn(P.Part, P.Part) -> Bool,
+) -> Counterexample<Whole, P.Part>? {
+  original = path.targets(whole)
+  for part in parts {
+    var run = 1
+    while run < original.size {
+      written =
+        List.filled_by(original.size, at => if at / run % 2 == 1 { part } else { original[at] })
+      found = check_read_back(path, whole, written, write(path, whole, written), same_part)
+      if found is not none { return found }
+      run *= 2
+    }
+  }
+
+  none
+}
+
+// `changed` is what came of writing `written` to `whole`.
+fn check_read_back<P: Traversal<Whole>, Whole: Owned + Copy>(
+  path: P,
+  whole: Whole,
+  written: List<P.Part>,
+  changed: Whole,
+  same_part: fn(P.Part, P.Part) -> Bool,
+) -> Counterexample<Whole, P.Part>? {
+  found = path.targets(changed)
+  if are_same(written, found, same_part) { return none }
+  Counterexample { law: :read_back, whole, writes: [written], mismatch: :targets(written, found) }
+}
+
+// Equal parts expose a path that merges duplicates, and different ones a path that sorts its
+// targets.
 fn trial_writes<Part: Owned + Copy>(parts: [Part], target_count: Size) -> List<List<Part>> {
   if target_count == 0 { return [] }
   var writes = parts.map(part => List.filled(target_count, part))
