@@ -1,5 +1,5 @@
-// Every lens and prism on a few values, written as tables. Each checker's verdict is compared with
-// the laws as SPEC.md words them, worked out from the tables alone.
+// Every lens, prism and traversal on a few values, written as tables. Each checker's verdict is
+// compared with the laws as SPEC.md words them, worked out from the tables alone.
 import optics { Lens, Prism, Traversal, lens, prism }
 
 fn up_to(size: Size) -> List<Int> { List.filled_by(size, n => n) }
@@ -99,4 +99,48 @@ test "check_prism is right about every prism from four wholes to two parts" {
   }
 
   expect lawful == 12
+}
+
+// The positions in a list that `each` shows, and those that `update` reaches.
+data Route { shown: List<Int>, reached: List<Int> }
+
+Route is Traversal<List<Int>> {
+  fn each<E>(self, list: List<Int>, visit: fn(Int) fails E) fails E {
+    for at in @shown { visit(list[at]) }
+  }
+
+  fn update<E>(self, edit list: List<Int>, change: fn(edit Int) fails E) fails E {
+    for at in @reached { change(edit list[at]) }
+  }
+}
+
+fn is_lawful_route(route: Route) -> Bool {
+  route.shown == route.reached and Set.of(route.shown).size == route.shown.size
+}
+
+fn short_routes() -> List<List<Int>> { up_to(5).flat_map(stops => tables(stops, 3)) }
+
+// With equal items, only a write can tell the positions apart.
+test "check_traversal is right about every route of up to four stops through three items" {
+  whole: List<Int> = if each(true, false) { [5, 6, 7] } else { [5, 5, 5] }
+  parts = up_to(each(1, 2, 3))
+  var lawful = 0
+  for shown in short_routes() {
+    for reached in short_routes() {
+      route = Route { shown, reached }
+      expect (route.check_traversal([whole], parts) is none) == is_lawful_route(route)
+      if is_lawful_route(route) { lawful += 1 }
+    }
+  }
+
+  expect lawful == 16
+}
+
+test "each and update have to reach the same targets, and not just as many" {
+  for shown in short_routes() {
+    for reached in short_routes().filter(other => other != shown) {
+      found = Route { shown, reached }.check_traversal([[0, 1, 2]], []) else panic("missed")
+      expect found.law == :same_targets and found.mismatch == :targets(shown, reached)
+    }
+  }
 }
