@@ -215,7 +215,7 @@ fn trial_writes<Part: Owned + Copy>(parts: [Part], target_count: Size) -> List<L
 }
 
 // Writes one part to each target, in order. An unlawful path may reach more targets than it showed.
-// Those keep their values, so that a law can report what comes of it.
+// Those get the last part, so that writing one part everywhere does just what `set` would.
 fn write<P: Traversal<Whole>, Whole: Owned + Copy>(
   path: P,
   whole: Whole,
@@ -223,10 +223,8 @@ fn write<P: Traversal<Whole>, Whole: Owned + Copy>(
 ) -> Whole {
   var changed = whole, next = 0
   path.update(edit changed, (edit target) => {
-    if parts.get(next) is some(part) {
-      target = part
-      next += 1
-    }
+    if (parts.get(next) else parts.last()) is some(part) { target = part }
+    next += 1
   })
 
   changed

@@ -28,7 +28,8 @@ pub data Counterexample<Whole: Owned + Copy, Part: Owned + Copy> {
   // The value to start from. It's one of the samples, or else a prism built it from one.
   whole: Whole,
 
-  // The writes to make, in order. Each has one part for each target.
+  // The writes to make, in order. Each has one part for each target, and if `update` reaches more
+  // than that, they get the last part.
   writes: List<List<Part>>,
 
   mismatch: Mismatch<Whole, Part>,

@@ -99,3 +99,26 @@ test "a lens with no target, or with several, is caught" {
   expect found.law == :one_target and found.mismatch == :target_count(size)
   expect "{found}".ends_with("\n  found {size} targets")
 }
+
+// It shows only the first item, but once that's 1, its update goes on to the second.
+data Spills {}
+
+Spills is Traversal<List<Int>>, Lens<List<Int>> {
+  fn each<E>(self, list: List<Int>, visit: fn(Int) fails E) fails E { visit(list[0]) }
+
+  fn update<E>(self, edit list: List<Int>, change: fn(edit Int) fails E) fails E {
+    reach = if list[0] == 1 { 2 } else { 1 }
+    for at in 0..reach { change(edit list[at]) }
+  }
+}
+
+test "a lens whose update reaches further after a write is caught, just as set shows it" {
+  spills = Spills {}
+  expect spills.set([5, 6], 2) == [2, 6] and spills.set(spills.set([5, 6], 1), 2) == [2, 2]
+  expect spills.check_lens([[5, 6]], [2, 1]) == Counterexample {
+    law: :last_write_wins,
+    whole: [5, 6],
+    writes: [[1], [2]],
+    mismatch: :wholes([2, 6], [2, 2]),
+  }
+}
