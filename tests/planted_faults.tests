@@ -1,6 +1,6 @@
-// A traversal that's lawful but for one write to one value. A checker has to find that fault
-// wherever it lies among the samples, and report just the steps that lead to it.
-import optics { Counterexample, Traversal, traversal }
+// Paths that are lawful but for one fault. A checker has to find it wherever it lies among the
+// samples, and report just the steps that lead to it.
+import optics { Counterexample, Lens, Prism, Traversal, traversal }
 
 data Board { cells: List<Int>, is_scarred: Bool = false }
 
@@ -104,4 +104,80 @@ test "a write that can't be undone is found in any sample, for any write" {
         }
     }
   }
+}
+
+// The identity on numbers, which is a lens and a prism, but for one slip.
+type Slip = shows(whole: Int, times: Size) | builds(part: Int) | writes(whole: Int, part: Int)
+
+Slip is Traversal<Int>, Lens<Int>, Prism<Int> {
+  fn each<E>(self, number: Int, visit: fn(Int) fails E) fails E {
+    count = if self is :shows(whole, times) and whole == number { times } else { 1 }
+    for _ in 0..count { visit(number) }
+  }
+
+  fn update<E>(self, edit number: Int, change: fn(edit Int) fails E) fails E {
+    before = number
+    change(edit number)
+    if self == :writes(before, number) { number = -1 }
+  }
+
+  fn build(self, take part: Int) -> Int {
+    if self == :builds(part) { -1 } else { part }
+  }
+}
+
+const wholes: List<Int> = [10, 11, 12, 13, 14, 15, 16]
+
+test "a wrong number of targets is found in any sample" {
+  whole = wholes[each(0..wholes.size)]
+  count = each(0, 2, 3, 9)
+  slip = Slip.shows(whole, count)
+  expected = Counterexample<Int, Int> {
+    law: :one_target,
+    whole,
+    writes: [],
+    mismatch: :target_count(count),
+  }
+
+  expect slip.check_lens(wholes, parts) == expected
+  if count > 1 {
+    expect slip.check_prism(wholes, parts)
+      == Counterexample { ..expected, law: :at_most_one_target }
+  }
+}
+
+test "a lens's or a prism's bad write is found for any whole and any part" {
+  whole = wholes[each(0..wholes.size)]
+  part = parts[each(0..parts.size)]
+  expected = Counterexample<Int, Int> {
+    law: :read_back,
+    whole,
+    writes: [[part]],
+    mismatch: :targets([part], [-1]),
+  }
+
+  expect Slip.writes(whole, part).check_lens(wholes, parts) == expected
+  expect Slip.writes(whole, part).check_prism(wholes, parts) == expected
+}
+
+test "a prism that can't rebuild what it matched is found for any whole" {
+  whole = wholes[each(0..wholes.size)]
+  expect Slip.builds(whole).check_prism(wholes, parts) == Counterexample<Int, Int> {
+    law: :match_then_build,
+    whole,
+    writes: [],
+    mismatch: :wholes(whole, -1),
+  }
+}
+
+test "a prism that doesn't give back just the part that it built from is found for any part" {
+  part = parts[each(0..parts.size)]
+  expect Slip.builds(part).check_prism(wholes, parts) == Counterexample {
+    law: :build_then_match,
+    whole: -1,
+    writes: [],
+    mismatch: :targets([part], [-1]),
+  }
+
+  expect Slip.shows(part, 2).check_prism(wholes, parts)?.mismatch == :targets([part], [part, part])
 }
