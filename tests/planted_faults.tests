@@ -179,5 +179,5 @@ test "a prism that doesn't give back just the part that it built from is found f
     mismatch: :targets([part], [-1]),
   }
 
-  expect Slip.shows(part, 2).check_prism(wholes, parts)?.mismatch == :targets([part], [part, part])
+  expect Slip.shows(part, 2).check_prism([], parts)?.mismatch == :targets([part], [part, part])
 }
