@@ -2,7 +2,9 @@
 //
 // A function that's given to a proof here may be any that a user could store. Ints stand for the
 // user's types, whose values the package can only pass along.
-import ./optics { FunctionLens, FunctionPrism, Lens, Prism, Traversal }
+import ./optics { FunctionLens, FunctionPrism, FunctionTraversal, Lens, Prism, Traversal }
+
+part proofs/modify
 
 // A path does just what its user's functions say.
 
