@@ -1,17 +1,30 @@
 // This file is only here for its proofs, and the package's users can't import it.
 //
-// A function that's given to a proof here may be any that a user could store. Ints stand for the
-// user's types, whose values the package can only pass along.
+// A function that's given to a proof here may be any that a user could store. Int, Row and Grid
+// stand for the user's types, whose values the package can only pass along.
 import ./optics { FunctionLens, FunctionPrism, FunctionTraversal, Lens, Prism, Traversal }
 
 part proofs/modify
+part proofs/joined_traversals
+
+// A claim about lawful paths needs a whole that's larger than its part. From Int to Int, no lawful
+// traversal could have two targets, and no lawful prism could miss.
+pub data Row { cells: List<Int> }
+pub data Grid { rows: List<Row> }
 
 // A path does just what its user's functions say.
 
-pub data LensFunctions { read_part: fn(Int) -> Int, with_part: fn(take Int, take Int) -> Int }
-pub data PrismFunctions { match_part: fn(Int) -> Int?, from_part: fn(take Int) -> Int }
+pub data LensFunctions<Whole: Owned + Copy, Part: Owned + Copy> {
+  read_part: fn(Whole) -> Part,
+  with_part: fn(take Whole, take Part) -> Whole,
+}
 
-pub proof fn a_lens_follows_its_functions(user: LensFunctions, whole: Int, part: Int) {
+pub data PrismFunctions<Whole: Owned + Copy, Part: Owned + Copy> {
+  match_part: fn(Whole) -> Part?,
+  from_part: fn(take Part) -> Whole,
+}
+
+pub proof fn a_lens_follows_its_functions(user: LensFunctions<Int, Int>, whole: Int, part: Int) {
   spec lens = optics.lens(user.read_part, user.with_part)
 
   claim lens.get(whole) == user.read_part(whole)
@@ -19,7 +32,7 @@ pub proof fn a_lens_follows_its_functions(user: LensFunctions, whole: Int, part:
   claim lens.set(whole, part) == user.with_part(whole, part)
 }
 
-pub proof fn a_prism_follows_its_functions(user: PrismFunctions, whole: Int, part: Int) {
+pub proof fn a_prism_follows_its_functions(user: PrismFunctions<Int, Int>, whole: Int, part: Int) {
   spec prism = optics.prism(user.match_part, user.from_part)
 
   claim prism.first(whole) == user.match_part(whole)

@@ -5,9 +5,9 @@
 
 part of proved
 
-pub data TraversalFunctions {
-  list_parts: fn(Int) -> List<Int>,
-  with_parts: fn(take Int, take List<Int>) -> Int,
+pub data TraversalFunctions<Whole: Owned + Copy, Part: Owned + Copy> {
+  list_parts: fn(Whole) -> List<Part>,
+  with_parts: fn(take Whole, take List<Part>) -> Whole,
 }
 
 // A call of `set`, or of `modify` with any function that doesn't fail or keep state.
@@ -34,54 +34,54 @@ fn Write.through<P: Traversal<Whole> of Int, Whole: Owned + Copy>(
 }
 
 // A user's functions, of any of the three kinds.
-pub trait Functions {
-  type Path: Traversal<Int> of Int
+pub trait Functions<Whole: Owned + Copy, Part: Owned + Copy> {
+  type Path: Traversal<Whole> of Part
 
   path(self) -> Self.Path
 
   // The parts that the functions find in a whole.
-  spec parts_of(self, whole: Int) -> List<Int>
+  parts_of(self, whole: Whole) -> List<Part>
 
   // The whole that they make, given as many parts as they found.
-  spec rebuilt(self, whole: Int, parts: List<Int>) -> Int
+  rebuilt(self, whole: Whole, parts: List<Part>) -> Whole
 }
 
-LensFunctions is Functions {
-  fn path(self) -> AnyLens { optics.lens(@read_part, @with_part) }
-  spec fn parts_of(self, whole: Int) -> List<Int> { [@read_part(whole)] }
+LensFunctions<Whole: Owned + Copy, Part: Owned + Copy> is Functions<Whole, Part> {
+  fn path(self) -> FunctionLens<Whole, Part> { optics.lens(@read_part, @with_part) }
+  fn parts_of(self, whole: Whole) -> List<Part> { [@read_part(whole)] }
 
-  spec fn rebuilt(self, whole: Int, parts: List<Int>) -> Int {
+  fn rebuilt(self, whole: Whole, parts: List<Part>) -> Whole {
     if parts.is_empty() { whole } else { @with_part(whole, parts[0]) }
   }
 }
 
-PrismFunctions is Functions {
-  fn path(self) -> AnyPrism { optics.prism(@match_part, @from_part) }
+PrismFunctions<Whole: Owned + Copy, Part: Owned + Copy> is Functions<Whole, Part> {
+  fn path(self) -> FunctionPrism<Whole, Part> { optics.prism(@match_part, @from_part) }
 
-  spec fn parts_of(self, whole: Int) -> List<Int> {
+  fn parts_of(self, whole: Whole) -> List<Part> {
     if @match_part(whole) is some(part) { [part] } else { [] }
   }
 
-  spec fn rebuilt(self, whole: Int, parts: List<Int>) -> Int {
+  fn rebuilt(self, whole: Whole, parts: List<Part>) -> Whole {
     if parts.is_empty() { whole } else { @from_part(parts[0]) }
   }
 }
 
-TraversalFunctions is Functions {
-  fn path(self) -> FunctionTraversal<Int, Int> { optics.traversal(@list_parts, @with_parts) }
-  spec fn parts_of(self, whole: Int) -> List<Int> { @list_parts(whole) }
+TraversalFunctions<Whole: Owned + Copy, Part: Owned + Copy> is Functions<Whole, Part> {
+  fn path(self) -> FunctionTraversal<Whole, Part> { optics.traversal(@list_parts, @with_parts) }
+  fn parts_of(self, whole: Whole) -> List<Part> { @list_parts(whole) }
 
-  spec fn rebuilt(self, whole: Int, parts: List<Int>) -> Int {
+  fn rebuilt(self, whole: Whole, parts: List<Part>) -> Whole {
     if parts.is_empty() { whole } else { @with_parts(whole, parts) }
   }
 }
 
 // Only the parts change, and each by the write.
-spec fn after_write<F: Functions>(user: F, whole: Int, write: Write) -> Int {
+fn after_write<F: Functions<Row, Int>>(user: F, whole: Row, write: Write) -> Row {
   user.rebuilt(whole, user.parts_of(whole).map(part => write.applied_to(part)))
 }
 
-fn read_all_ways<F: Functions>(user: F, whole: Int) -> (List<Int>, Int, Int?) {
+fn read_all_ways<F: Functions<Row, Int>>(user: F, whole: Row) -> (List<Int>, Int, Int?) {
   claim result.0 == user.parts_of(whole)
   claim result.1 == user.parts_of(whole).size
   claim result.2 == user.parts_of(whole).first()
@@ -89,7 +89,7 @@ fn read_all_ways<F: Functions>(user: F, whole: Int) -> (List<Int>, Int, Int?) {
   (user.path().targets(whole), user.path().count(whole), user.path().first(whole))
 }
 
-fn write_through<F: Functions>(user: F, whole: Int, write: Write) -> Int {
+fn write_through<F: Functions<Row, Int>>(user: F, whole: Row, write: Write) -> Row {
   claim result == after_write(user, whole, write)
 
   write.through(user.path(), whole)
@@ -97,10 +97,10 @@ fn write_through<F: Functions>(user: F, whole: Int, write: Write) -> Int {
 
 // A generic function is only proved for the types that it's called with, so this tries each kind.
 pub fn each_kind_follows_its_functions(
-  lens: LensFunctions,
-  prism: PrismFunctions,
-  traversal: TraversalFunctions,
-  whole: Int,
+  lens: LensFunctions<Row, Int>,
+  prism: PrismFunctions<Row, Int>,
+  traversal: TraversalFunctions<Row, Int>,
+  whole: Row,
   write: Write,
 ) {
   _ = (read_all_ways(lens, whole), write_through(lens, whole, write))
@@ -155,11 +155,11 @@ pub fn write_filtered(list: List<Int>, test: Test, write: Write) -> List<Int> {
 }
 
 pub fn write_both(
-  front: TraversalFunctions,
-  back: TraversalFunctions,
-  whole: Int,
+  front: TraversalFunctions<Row, Int>,
+  back: TraversalFunctions<Row, Int>,
+  whole: Row,
   write: Write,
-) -> Int {
+) -> Row {
   claim result == after_write(back, after_write(front, whole, write), write)
 
   write.through(front.path().plus(back.path()), whole)
