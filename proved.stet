@@ -45,14 +45,11 @@ pub proof fn a_prism_follows_its_functions(user: PrismFunctions<Int, Int>, whole
 
 // The laws of a path that has at most one target.
 
-pub type AnyLens = FunctionLens<Int, Int>
-pub type AnyPrism = FunctionPrism<Int, Int>
-
-spec fn keeps_laws_at<P: Traversal<Int> of Int>(
-  path: P,
-  whole: Int,
-  earlier: Int,
-  later: Int,
+spec fn keeps_laws_at<Whole: Owned + Copy + Equal, Part: Owned + Copy + Equal>(
+  path: any Traversal<Whole> of Part,
+  whole: Whole,
+  earlier: Part,
+  later: Part,
 ) -> Bool {
   target = path.first(whole) else return path.set(whole, earlier) == whole
 
@@ -61,38 +58,51 @@ spec fn keeps_laws_at<P: Traversal<Int> of Int>(
     and path.set(path.set(whole, earlier), later) == path.set(whole, later)
 }
 
-spec fn keeps_laws<P: Traversal<Int> of Int>(path: P) -> Bool {
-  every whole: Int {
-    every earlier: Int {
-      every later: Int { keeps_laws_at(path, whole, earlier, later) }
+spec fn keeps_laws<Whole: Owned + Copy + Equal, Part: Owned + Copy + Equal>(
+  path: any Traversal<Whole> of Part,
+) -> Bool {
+  every whole: Whole {
+    every earlier: Part {
+      every later: Part { keeps_laws_at(path, whole, earlier, later) }
     }
   }
 }
 
-spec fn round_trips_at<P: Prism<Int> of Int>(prism: P, whole: Int, part: Int) -> Bool {
+spec fn round_trips_at<Whole: Owned + Copy + Equal, Part: Owned + Copy + Equal>(
+  prism: any Prism<Whole> of Part,
+  whole: Whole,
+  part: Part,
+) -> Bool {
   prism.first(prism.build(part)) == part
     and if prism.first(whole) is some(target) { prism.build(target) == whole } else { true }
 }
 
-spec fn round_trips<P: Prism<Int> of Int>(prism: P) -> Bool {
-  every whole: Int {
-    every part: Int { round_trips_at(prism, whole, part) }
+spec fn round_trips<Whole: Owned + Copy + Equal, Part: Owned + Copy + Equal>(
+  prism: any Prism<Whole> of Part,
+) -> Bool {
+  every whole: Whole {
+    every part: Part { round_trips_at(prism, whole, part) }
   }
 }
 
-// Joining lawful paths gives a lawful path.
+// Joining lawful lenses and prisms gives a lawful path.
 
-proof fn joining_keeps_laws_at<Outer: Traversal<Int> of Int, Inner: Traversal<Int> of Int>(
+pub type OuterLens = FunctionLens<Grid, Row>
+pub type OuterPrism = FunctionPrism<Grid, Row>
+pub type InnerLens = FunctionLens<Row, Int>
+pub type InnerPrism = FunctionPrism<Row, Int>
+
+proof fn joining_keeps_laws_at<Outer: Traversal<Grid> of Row, Inner: Traversal<Row> of Int>(
   outer: Outer,
   inner: Inner,
-  whole: Int,
+  whole: Grid,
   earlier: Int,
   later: Int,
 ) {
-  require keeps_laws(outer), keeps_laws(inner)
+  require keeps_laws<Grid, Row>(outer), keeps_laws<Row, Int>(inner)
   claim keeps_laws_at(outer.then(inner), whole, earlier, later)
 
-  prove keeps_laws_at(outer, whole, earlier, later)
+  prove keeps_laws_at(outer, whole, Row { cells: [] }, Row { cells: [] })
 
   if outer.first(whole) is some(middle) {
     prove keeps_laws_at(inner, middle, earlier, later)
@@ -100,8 +110,14 @@ proof fn joining_keeps_laws_at<Outer: Traversal<Int> of Int, Inner: Traversal<In
   }
 }
 
-pub proof fn lens_then_lens(outer: AnyLens, inner: AnyLens, whole: Int, earlier: Int, later: Int) {
-  require keeps_laws(outer), keeps_laws(inner)
+pub proof fn lens_then_lens(
+  outer: OuterLens,
+  inner: InnerLens,
+  whole: Grid,
+  earlier: Int,
+  later: Int,
+) {
+  require keeps_laws<Grid, Row>(outer), keeps_laws<Row, Int>(inner)
   claim keeps_laws_at(outer.then(inner), whole, earlier, later)
   claim outer.then(inner).get(whole) == inner.get(outer.get(whole))
 
@@ -109,13 +125,13 @@ pub proof fn lens_then_lens(outer: AnyLens, inner: AnyLens, whole: Int, earlier:
 }
 
 pub proof fn lens_then_prism(
-  outer: AnyLens,
-  inner: AnyPrism,
-  whole: Int,
+  outer: OuterLens,
+  inner: InnerPrism,
+  whole: Grid,
   earlier: Int,
   later: Int,
 ) {
-  require keeps_laws(outer), keeps_laws(inner)
+  require keeps_laws<Grid, Row>(outer), keeps_laws<Row, Int>(inner)
   claim keeps_laws_at(outer.then(inner), whole, earlier, later)
   claim outer.then(inner).first(whole) == inner.first(outer.get(whole))
 
@@ -123,13 +139,13 @@ pub proof fn lens_then_prism(
 }
 
 pub proof fn prism_then_lens(
-  outer: AnyPrism,
-  inner: AnyLens,
-  whole: Int,
+  outer: OuterPrism,
+  inner: InnerLens,
+  whole: Grid,
   earlier: Int,
   later: Int,
 ) {
-  require keeps_laws(outer), keeps_laws(inner)
+  require keeps_laws<Grid, Row>(outer), keeps_laws<Row, Int>(inner)
   claim keeps_laws_at(outer.then(inner), whole, earlier, later)
   claim outer.then(inner).first(whole) == outer.first(whole).map(middle => inner.get(middle))
 
@@ -137,13 +153,13 @@ pub proof fn prism_then_lens(
 }
 
 pub proof fn prism_then_prism(
-  outer: AnyPrism,
-  inner: AnyPrism,
-  whole: Int,
+  outer: OuterPrism,
+  inner: InnerPrism,
+  whole: Grid,
   earlier: Int,
   later: Int,
 ) {
-  require keeps_laws(outer), keeps_laws(inner)
+  require keeps_laws<Grid, Row>(outer), keeps_laws<Row, Int>(inner)
   claim keeps_laws_at(outer.then(inner), whole, earlier, later)
   claim outer.then(inner).first(whole)
     == if outer.first(whole) is some(middle) { inner.first(middle) } else { none }
@@ -151,16 +167,24 @@ pub proof fn prism_then_prism(
   joining_keeps_laws_at(outer, inner, whole, earlier, later)
 }
 
-pub proof fn joined_prisms_round_trip(outer: AnyPrism, inner: AnyPrism, whole: Int, part: Int) {
-  require round_trips(outer), round_trips(inner)
+pub proof fn joined_prisms_round_trip(
+  outer: OuterPrism,
+  inner: InnerPrism,
+  whole: Grid,
+  part: Int,
+) {
+  require round_trips<Grid, Row>(outer), round_trips<Row, Int>(inner)
   claim round_trips_at(outer.then(inner), whole, part)
 
   // The outer prism has to match what the inner one builds, and the inner one rebuild that match.
   prove round_trips_at(outer, whole, inner.build(part))
-  prove round_trips_at(inner, outer.first(whole) else whole, part)
+  prove round_trips_at(inner, outer.first(whole) else inner.build(part), part)
 }
 
 // The ready-made steps touch only their targets.
+
+pub type AnyLens = FunctionLens<Int, Int>
+pub type AnyPrism = FunctionPrism<Int, Int>
 
 pub proof fn items_writes_each_item(list: List<Int>, inner: AnyLens, part: Int) {
   spec items = optics.identity<List<Int>>().items()
