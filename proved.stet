@@ -2,10 +2,13 @@
 //
 // A function that's given to a proof here may be any that a user could store. Int, Row and Grid
 // stand for the user's types, whose values the package can only pass along.
-import ./optics { FunctionLens, FunctionPrism, FunctionTraversal, Lens, Prism, Traversal }
+import ./optics {
+  Counterexample, FunctionLens, FunctionPrism, FunctionTraversal, Lens, Prism, Traversal,
+}
 
 part proofs/modify
 part proofs/joined_traversals
+part proofs/checkers
 
 // A claim about lawful paths needs a whole that's larger than its part. From Int to Int, no lawful
 // traversal could have two targets, and no lawful prism could miss.

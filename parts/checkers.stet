@@ -1,5 +1,6 @@
 // Checkers that try the laws on a user's samples. Each returns the first counterexample that it
-// finds. If it returns none, that proves nothing about other values.
+// finds. If it returns none, that proves nothing about other values. The helpers that are
+// `internal` are named by proofs/checkers.stet.
 
 part of optics
 
@@ -118,7 +119,7 @@ fn check_write_back<P: Traversal<Whole>, Whole: Owned + Copy>(
   Counterexample { law, whole, writes: [original], mismatch: :wholes(whole, found) }
 }
 
-fn check_writes<P: Traversal<Whole>, Whole: Owned + Copy>(
+internal fn check_writes<P: Traversal<Whole>, Whole: Owned + Copy>(
   path: P,
   whole: Whole,
   parts: [P.Part],
@@ -126,30 +127,31 @@ fn check_writes<P: Traversal<Whole>, Whole: Owned + Copy>(
   same_part: fn(P.Part, P.Part) -> Bool,
 ) -> Counterexample<Whole, P.Part>? {
   original = path.targets(whole)
-  trials = trial_writes(parts, original.size).map(written => (written, write(path, whole, written)))
+  trials = trial_writes(parts, original.size)
+  results = trials.map(written => write(path, whole, written))
 
   // This comes first, since a second write only makes sense if the first kept the targets.
-  for (written, changed) in trials {
-    found = check_read_back(path, whole, written, changed, same_part)
+  for at, written in trials {
+    found = check_read_back(path, whole, written, results[at], same_part)
     if found is not none { return found }
   }
 
-  for (earlier, changed) in trials {
-    for (later, expected) in trials {
-      found = write(path, changed, later)
-      if not same_whole(expected, found) {
+  for first, earlier in trials {
+    for second, later in trials {
+      found = write(path, results[first], later)
+      if not same_whole(results[second], found) {
         return Counterexample {
           law: :last_write_wins,
           whole,
           writes: [earlier, later],
-          mismatch: :wholes(expected, found),
+          mismatch: :wholes(results[second], found),
         }
       }
     }
   }
 
-  for (written, changed) in trials {
-    found = write(path, changed, original)
+  for at, written in trials {
+    found = write(path, results[at], original)
     if not same_whole(whole, found) {
       return Counterexample {
         law: :only_targets,
@@ -173,18 +175,23 @@ fn check_partial_writes<P: Traversal<Whole>, Whole: Owned + Copy>(
   same_part: fn(P.Part, P.Part) -> Bool,
 ) -> Counterexample<Whole, P.Part>? {
   original = path.targets(whole)
+  if original.size < 2 { return none }
   for part in parts {
-    var run = 1
-    while run < original.size {
-      written =
-        List.filled_by(original.size, at => if at / run % 2 == 1 { part } else { original[at] })
+    for bit in 0..(original.size - 1).bit_width() {
+      written = partial_write(original, part, bit)
       found = check_read_back(path, whole, written, write(path, whole, written), same_part)
       if found is not none { return found }
-      run *= 2
     }
   }
 
   none
+}
+
+// Puts `part` at each position that has the bit set.
+fn partial_write<Part: Owned + Copy>(original: [Part], part: Part, bit: Int) -> List<Part> {
+  require 0 <= bit < 64
+
+  List.filled_by(original.size, at => if ((at >> bit) & 1) == 1 { part } else { original[at] })
 }
 
 // `changed` is what came of writing `written` to `whole`.
@@ -202,7 +209,10 @@ fn check_read_back<P: Traversal<Whole>, Whole: Owned + Copy>(
 
 // Equal parts expose a path that merges duplicates, and different ones a path that sorts its
 // targets.
-fn trial_writes<Part: Owned + Copy>(parts: [Part], target_count: Size) -> List<List<Part>> {
+internal fn trial_writes<Part: Owned + Copy>(
+  parts: [Part],
+  target_count: Size,
+) -> List<List<Part>> {
   if target_count == 0 { return [] }
   var writes = parts.map(part => List.filled(target_count, part))
   if target_count > 1 and parts.size > 1 {
