@@ -9,14 +9,6 @@ pub data Samples {
   same_part: fn(Int, Int) -> Bool,
 }
 
-fn Samples.check_lens(self, lens: InnerLens) -> Counterexample<Row, Int>? {
-  lens.check_lens(@wholes, @parts, @same_whole, @same_part)
-}
-
-fn Samples.check_prism(self, prism: InnerPrism) -> Counterexample<Row, Int>? {
-  prism.check_prism(@wholes, @parts, @same_whole, @same_part)
-}
-
 // The three laws at one whole, by the user's equality, for a path that has at most one target.
 spec fn Samples.laws_hold(
   self,
@@ -35,55 +27,220 @@ spec fn Samples.laws_hold(
 }
 
 proof fn check_writes_misses_nothing(
-  samples: Samples,
+  given: Samples,
   path: any Traversal<Row> of Int,
   whole: Row,
   earlier: Int,
   later: Int,
 ) {
-  require samples.parts.has(earlier), samples.parts.has(later), path.first(whole) is not none
+  require given.parts.has(earlier), given.parts.has(later), path.first(whole) is not none
   claim if optics.check_writes(
-    path, whole, samples.parts, samples.same_whole, samples.same_part,
+    path, whole, given.parts, given.same_whole, given.same_part,
   ) returns none {
     path.first(path.set(whole, earlier)) is some(found)
-      and samples.same_part(earlier, found)
-      and samples.same_whole(path.set(whole, later), path.set(path.set(whole, earlier), later))
+      and given.same_part(earlier, found)
+      and given.same_whole(path.set(whole, later), path.set(path.set(whole, earlier), later))
   }
 
-  prove if optics.trial_writes(samples.parts, 1) returns trials {
-    samples.parts.find(earlier) is some(first)
+  prove if optics.trial_writes(given.parts, 1) returns trials {
+    given.parts.find(earlier) is some(first)
       and trials[first] == [earlier]
-      and samples.parts.find(later) is some(second)
+      and given.parts.find(later) is some(second)
       and trials[second] == [later]
   }
 }
 
 pub proof fn check_lens_misses_nothing(
-  samples: Samples,
+  given: Samples,
   lens: InnerLens,
   whole: Row,
   earlier: Int,
   later: Int,
 ) {
-  require samples.wholes.has(whole), samples.parts.has(earlier), samples.parts.has(later)
-  claim if samples.check_lens(lens) returns none { samples.laws_hold(lens, whole, earlier, later) }
+  require given.wholes.has(whole), given.parts.has(earlier), given.parts.has(later)
+  claim if lens.check_lens(
+    given.wholes, given.parts, given.same_whole, given.same_part,
+  ) returns none {
+    given.laws_hold(lens, whole, earlier, later)
+  }
 
-  check_writes_misses_nothing(samples, lens, whole, earlier, later)
+  check_writes_misses_nothing(given, lens, whole, earlier, later)
 }
 
 pub proof fn check_prism_misses_nothing(
-  samples: Samples,
+  given: Samples,
   prism: InnerPrism,
   whole: Row,
   earlier: Int,
   later: Int,
 ) {
-  require samples.wholes.has(whole), samples.parts.has(earlier), samples.parts.has(later)
-  claim if samples.check_prism(prism) returns none {
-    samples.laws_hold(prism, whole, earlier, later)
+  require given.wholes.has(whole), given.parts.has(earlier), given.parts.has(later)
+  claim if prism.check_prism(
+    given.wholes, given.parts, given.same_whole, given.same_part,
+  ) returns none {
+    given.laws_hold(prism, whole, earlier, later)
   }
 
   if prism.first(whole) is not none {
-    check_writes_misses_nothing(samples, prism, whole, earlier, later)
+    check_writes_misses_nothing(given, prism, whole, earlier, later)
   }
+}
+
+// A counterexample is real: its writes come from the samples, making them gives the mismatch that
+// it reports, and the user's equality tells the two sides of that apart.
+
+spec fn Samples.is_real(
+  self,
+  path: any Traversal<Row> of Int,
+  fault: Counterexample<Row, Int>,
+) -> Bool {
+  whole = fault.whole
+  target = path.first(whole) else return false
+  if not @wholes.has(whole) { return false }
+
+  match fault.mismatch {
+    :targets(expected, found) => fault.law == :read_back
+      and fault.writes is [[part]]
+      and @parts.has(part)
+      and expected == [part]
+      and found == path.targets(path.set(whole, part))
+      and not (found is [only] and @same_part(part, only))
+    :wholes(expected, found) => not @same_whole(expected, found) and match fault.law {
+      :write_back => fault.writes is [[part]]
+        and part == target
+        and expected == whole
+        and found == path.set(whole, part)
+      :last_write_wins => fault.writes is [[earlier], [later]]
+        and @parts.has(earlier)
+        and @parts.has(later)
+        and expected == path.set(whole, later)
+        and found == path.set(path.set(whole, earlier), later)
+      :only_targets => fault.writes is [[earlier], [later]]
+        and @parts.has(earlier)
+        and later == target
+        and expected == whole
+        and found == path.set(path.set(whole, earlier), later)
+      else => false
+    }
+    :target_count(_) => false
+  }
+}
+
+// Without this, no path could be lawful.
+spec fn Samples.is_reflexive(self) -> Bool {
+  every whole: Row { @same_whole(whole, whole) } and every part: Int { @same_part(part, part) }
+}
+
+proof fn check_writes_is_right(given: Samples, path: any Traversal<Row> of Int, whole: Row) {
+  require given.wholes.has(whole)
+  claim if optics.check_writes(
+    path, whole, given.parts, given.same_whole, given.same_part,
+  ) returns some(fault) {
+    given.is_real(path, fault)
+  }
+}
+
+proof fn check_traversal_is_right(given: Samples, path: any Traversal<Row> of Int) {
+  require given.is_reflexive()
+  claim if path.check_traversal(
+    given.wholes, given.parts, given.same_whole, given.same_part,
+  ) returns some(fault) {
+    given.is_real(path, fault)
+  }
+
+  prove every whole in given.wholes {
+    if optics.check_writes(
+      path, whole, given.parts, given.same_whole, given.same_part,
+    ) returns some(fault) {
+      given.is_real(path, fault)
+    }
+  } by {
+    check_writes_is_right(given, path, whole)
+  }
+}
+
+pub proof fn check_lens_reports_real_faults(given: Samples, lens: InnerLens) {
+  require given.is_reflexive()
+  claim if lens.check_lens(
+    given.wholes, given.parts, given.same_whole, given.same_part,
+  ) returns some(fault) {
+    given.is_real(lens, fault)
+  }
+
+  check_traversal_is_right(given, lens)
+}
+
+spec fn Samples.is_real_for_prism(
+  self,
+  prism: InnerPrism,
+  fault: Counterexample<Row, Int>,
+) -> Bool {
+  match fault.law {
+    :match_then_build => @wholes.has(fault.whole)
+      and fault.mismatch is :wholes(expected, found)
+      and expected == fault.whole
+      and prism.first(fault.whole) is some(part)
+      and found == prism.build(part)
+      and not @same_whole(expected, found)
+    :build_then_match => fault.mismatch is :targets([part], found)
+      and @parts.has(part)
+      and fault.whole == prism.build(part)
+      and found == prism.targets(fault.whole)
+      and not (found is [only] and @same_part(part, only))
+    else => @is_real(prism, fault)
+  }
+}
+
+pub proof fn check_prism_reports_real_faults(given: Samples, prism: InnerPrism) {
+  require given.is_reflexive()
+  claim if prism.check_prism(
+    given.wholes, given.parts, given.same_whole, given.same_part,
+  ) returns some(fault) {
+    given.is_real_for_prism(prism, fault)
+  }
+
+  check_traversal_is_right(given, prism)
+}
+
+// So a lawful path is never accused.
+
+pub proof fn a_lawful_lens_passes(given: Samples, lens: InnerLens) {
+  require given.is_reflexive(), keeps_laws<Row, Int>(lens)
+  claim if lens.check_lens(
+    given.wholes, given.parts, given.same_whole, given.same_part,
+  ) returns verdict {
+    verdict is none
+  }
+
+  check_lens_reports_real_faults(given, lens)
+  prove every fault: Counterexample<Row, Int> { not given.is_real(lens, fault) } by {
+    no_fault_is_real(given, lens, fault)
+  }
+}
+
+pub proof fn a_lawful_prism_passes(given: Samples, prism: InnerPrism) {
+  require given.is_reflexive(), round_trips<Row, Int>(prism)
+  claim if prism.check_prism(
+    given.wholes, given.parts, given.same_whole, given.same_part,
+  ) returns verdict {
+    verdict is none
+  }
+
+  check_prism_reports_real_faults(given, prism)
+  prove every fault: Counterexample<Row, Int> { not given.is_real_for_prism(prism, fault) } by {
+    prove keeps_laws<Row, Int>(prism)
+    no_fault_is_real(given, prism, fault)
+  }
+}
+
+proof fn no_fault_is_real(
+  given: Samples,
+  path: any Traversal<Row> of Int,
+  fault: Counterexample<Row, Int>,
+) {
+  require given.is_reflexive(), keeps_laws<Row, Int>(path)
+  claim not given.is_real(path, fault)
+
+  if fault.writes is [[part]] { prove keeps_laws_at(path, fault.whole, part, part) }
+  if fault.writes is [[earlier], [later]] { prove keeps_laws_at(path, fault.whole, earlier, later) }
 }
