@@ -168,7 +168,7 @@ internal fn check_writes<P: Traversal<Whole>, Whole: Owned + Copy>(
 // Writes each part to every other run of 1, 2, 4 and so on targets, and keeps the rest as they
 // were. Any two positions differ in some bit, so one of those writes changes one and keeps the
 // other. If both are really the same target, it can't be read back.
-fn check_partial_writes<P: Traversal<Whole>, Whole: Owned + Copy>(
+internal fn check_partial_writes<P: Traversal<Whole>, Whole: Owned + Copy>(
   path: P,
   whole: Whole,
   parts: [P.Part],
@@ -188,14 +188,18 @@ fn check_partial_writes<P: Traversal<Whole>, Whole: Owned + Copy>(
 }
 
 // Puts `part` at each position that has the bit set.
-fn partial_write<Part: Owned + Copy>(original: [Part], part: Part, bit: Int) -> List<Part> {
+internal fn partial_write<Part: Owned + Copy>(
+  original: [Part],
+  part: Part,
+  bit: Int,
+) -> List<Part> {
   require 0 <= bit < 64
 
   List.filled_by(original.size, at => if ((at >> bit) & 1) == 1 { part } else { original[at] })
 }
 
 // `changed` is what came of writing `written` to `whole`.
-fn check_read_back<P: Traversal<Whole>, Whole: Owned + Copy>(
+internal fn check_read_back<P: Traversal<Whole>, Whole: Owned + Copy>(
   path: P,
   whole: Whole,
   written: List<P.Part>,
@@ -226,7 +230,7 @@ internal fn trial_writes<Part: Owned + Copy>(
 
 // Writes one part to each target, in order. An unlawful path may reach more targets than it showed.
 // Those get the last part, so that writing one part everywhere does just what `set` would.
-fn write<P: Traversal<Whole>, Whole: Owned + Copy>(
+internal fn write<P: Traversal<Whole>, Whole: Owned + Copy>(
   path: P,
   whole: Whole,
   parts: [P.Part],

@@ -244,3 +244,83 @@ proof fn no_fault_is_real(
   if fault.writes is [[part]] { prove keeps_laws_at(path, fault.whole, part, part) }
   if fault.writes is [[earlier], [later]] { prove keeps_laws_at(path, fault.whole, earlier, later) }
 }
+
+// A path reaches one target twice if two of its positions always read the same. That's caught,
+// however far apart they are, if any sample part differs from the value there.
+
+pub data Repeat {
+  wholes: List<Row>,
+  parts: List<Int>,
+  whole: Row,
+  part: Int,
+  first: Size,
+  second: Size,
+}
+
+spec fn Repeat.is_in(self, path: any Traversal<Row> of Int) -> Bool {
+  original = path.targets(@whole)
+
+  @wholes.has(@whole)
+    and @parts.has(@part)
+    and @first < @second < original.size
+    and @part != original[@first]
+    and every row: Row {
+      if path.targets(row) returns found {
+        @second >= found.size or found[@first] == found[@second]
+      }
+    }
+}
+
+proof fn a_repeat_is_caught(path: any Traversal<Row> of Int, repeat: Repeat) {
+  require repeat.is_in(path)
+  claim if path.check_traversal(repeat.wholes, repeat.parts) returns verdict { verdict is not none }
+
+  // The partial write for the highest bit in which the positions differ can't be read back.
+  spec whole = repeat.whole
+  spec original = path.targets(whole)
+  spec bit = (repeat.first ^ repeat.second).bit_width() - 1
+  a_bit_differs(repeat.first, repeat.second, original.size - 1)
+  prove if optics.partial_write(original, repeat.part, bit) returns written {
+    written[repeat.first] != written[repeat.second]
+  }
+
+  prove if optics.partial_write(original, repeat.part, bit) returns written
+      and optics.write(path, whole, written) returns changed
+      and optics.check_read_back(path, whole, written, changed, optics.equal) returns verdict {
+    verdict is not none
+  }
+
+  prove if optics.check_partial_writes(path, whole, repeat.parts, optics.equal) returns verdict {
+    verdict is not none
+  }
+}
+
+proof fn a_bit_differs(first: Size, second: Size, last: Size) {
+  require first < second <= last
+
+  spec bit = (first ^ second).bit_width() - 1
+  claim 0 <= bit < last.bit_width()
+  claim ((first >> bit) & 1) != ((second >> bit) & 1)
+}
+
+pub type InnerTraversal = FunctionTraversal<Row, Int>
+
+pub proof fn a_repeat_in_a_traversal_is_caught(path: InnerTraversal, repeat: Repeat) {
+  require repeat.is_in(path)
+  claim if path.check_traversal(repeat.wholes, repeat.parts) returns verdict { verdict is not none }
+
+  a_repeat_is_caught(path, repeat)
+}
+
+pub proof fn a_repeat_in_plus_is_caught(
+  front: InnerTraversal,
+  back: InnerTraversal,
+  repeat: Repeat,
+) {
+  require repeat.is_in(front.plus(back))
+  claim if front.plus(back).check_traversal(repeat.wholes, repeat.parts) returns verdict {
+    verdict is not none
+  }
+
+  a_repeat_is_caught(front.plus(back), repeat)
+}
