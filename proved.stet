@@ -179,8 +179,10 @@ pub proof fn joined_prisms_round_trip(
   require round_trips<Grid, Row>(outer), round_trips<Row, Int>(inner)
   claim round_trips_at(outer.then(inner), whole, part)
 
-  // The outer prism has to match what the inner one builds, and the inner one rebuild that match.
+  // The outer prism has to match what the inner one builds.
   prove round_trips_at(outer, whole, inner.build(part))
+
+  // The inner one has to rebuild what the outer one matched.
   prove round_trips_at(inner, outer.first(whole) else inner.build(part), part)
 }
 

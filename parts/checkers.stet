@@ -213,10 +213,7 @@ internal fn check_read_back<P: Traversal<Whole>, Whole: Owned + Copy>(
 
 // Equal parts expose a path that merges duplicates, and different ones a path that sorts its
 // targets.
-internal fn trial_writes<Part: Owned + Copy>(
-  parts: [Part],
-  target_count: Size,
-) -> List<List<Part>> {
+fn trial_writes<Part: Owned + Copy>(parts: [Part], target_count: Size) -> List<List<Part>> {
   if target_count == 0 { return [] }
   var writes = parts.map(part => List.filled(target_count, part))
   if target_count > 1 and parts.size > 1 {

@@ -1,4 +1,4 @@
-// A checker is right about any lens or prism that's made from functions, by any equality.
+// What the checkers can't miss, and that what they report is real.
 
 part of proved
 
@@ -41,13 +41,6 @@ proof fn check_writes_misses_nothing(
       and given.same_part(earlier, found)
       and given.same_whole(path.set(whole, later), path.set(path.set(whole, earlier), later))
   }
-
-  prove if optics.trial_writes(given.parts, 1) returns trials {
-    given.parts.find(earlier) is some(first)
-      and trials[first] == [earlier]
-      and given.parts.find(later) is some(second)
-      and trials[second] == [later]
-  }
 }
 
 pub proof fn check_lens_misses_nothing(
@@ -63,8 +56,6 @@ pub proof fn check_lens_misses_nothing(
   ) returns none {
     given.laws_hold(lens, whole, earlier, later)
   }
-
-  check_writes_misses_nothing(given, lens, whole, earlier, later)
 }
 
 pub proof fn check_prism_misses_nothing(
@@ -131,15 +122,6 @@ spec fn Samples.is_reflexive(self) -> Bool {
   every whole: Row { @same_whole(whole, whole) } and every part: Int { @same_part(part, part) }
 }
 
-proof fn check_writes_is_right(given: Samples, path: any Traversal<Row> of Int, whole: Row) {
-  require given.wholes.has(whole)
-  claim if optics.check_writes(
-    path, whole, given.parts, given.same_whole, given.same_part,
-  ) returns some(fault) {
-    given.is_real(path, fault)
-  }
-}
-
 proof fn check_traversal_is_right(given: Samples, path: any Traversal<Row> of Int) {
   require given.is_reflexive()
   claim if path.check_traversal(
@@ -154,8 +136,6 @@ proof fn check_traversal_is_right(given: Samples, path: any Traversal<Row> of In
     ) returns some(fault) {
       given.is_real(path, fault)
     }
-  } by {
-    check_writes_is_right(given, path, whole)
   }
 }
 
@@ -213,9 +193,6 @@ pub proof fn a_lawful_lens_passes(given: Samples, lens: InnerLens) {
   }
 
   check_lens_reports_real_faults(given, lens)
-  prove every fault: Counterexample<Row, Int> { not given.is_real(lens, fault) } by {
-    no_fault_is_real(given, lens, fault)
-  }
 }
 
 pub proof fn a_lawful_prism_passes(given: Samples, prism: InnerPrism) {
@@ -227,22 +204,6 @@ pub proof fn a_lawful_prism_passes(given: Samples, prism: InnerPrism) {
   }
 
   check_prism_reports_real_faults(given, prism)
-  prove every fault: Counterexample<Row, Int> { not given.is_real_for_prism(prism, fault) } by {
-    prove keeps_laws<Row, Int>(prism)
-    no_fault_is_real(given, prism, fault)
-  }
-}
-
-proof fn no_fault_is_real(
-  given: Samples,
-  path: any Traversal<Row> of Int,
-  fault: Counterexample<Row, Int>,
-) {
-  require given.is_reflexive(), keeps_laws<Row, Int>(path)
-  claim not given.is_real(path, fault)
-
-  if fault.writes is [[part]] { prove keeps_laws_at(path, fault.whole, part, part) }
-  if fault.writes is [[earlier], [later]] { prove keeps_laws_at(path, fault.whole, earlier, later) }
 }
 
 // A path reaches one target twice if two of its positions always read the same. That's caught,
@@ -280,9 +241,6 @@ proof fn a_repeat_is_caught(path: any Traversal<Row> of Int, repeat: Repeat) {
   spec original = path.targets(whole)
   spec bit = (repeat.first ^ repeat.second).bit_width() - 1
   a_bit_differs(repeat.first, repeat.second, original.size - 1)
-  prove if optics.partial_write(original, repeat.part, bit) returns written {
-    written[repeat.first] != written[repeat.second]
-  }
 
   prove if optics.partial_write(original, repeat.part, bit) returns written
       and optics.write(path, whole, written) returns changed

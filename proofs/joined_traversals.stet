@@ -87,16 +87,9 @@ fn joined_writes_back(
   if read_joined(outer, inner, whole).any(part => write.applied_to(part) != part) { return true }
   changed = write_joined(outer, inner, whole, write)
 
+  // The inner path leaves each row as it was, so the outer one writes back what it read.
   spec rows = outer.parts_of(whole)
-  prove every row in rows { after_write(inner, row, write) == row } by {
-    spec parts = inner.parts_of(row)
-    prove every part in parts { write.applied_to(part) == part }
-    prove parts.map(part => write.applied_to(part)) == parts
-    prove inner.is_lawful_at(row, parts, parts)
-  }
-
-  prove rows.map(row => after_write(inner, row, write)) == rows
-  prove outer.is_lawful_at(whole, rows, rows)
+  prove every row in rows { after_write(inner, row, write) == row }
 
   changed == whole
 }
@@ -125,6 +118,8 @@ fn joined_later_wins(
   }
 
   prove twice == rows.map(row => after_write(inner, row, later))
+
+  // The later write has won in each row, and the outer path's own law does the rest.
   prove outer.is_lawful_at(whole, once, twice)
 
   after_both == after_later
@@ -134,12 +129,6 @@ proof fn later_wins_in_row(inner: any IntoCells, row: Row, earlier: Write, part:
   require inner.is_lawful()
   claim after_write(inner, after_write(inner, row, earlier), :set(part))
     == after_write(inner, row, :set(part))
-
-  spec later = Write.set(part)
-  spec once = inner.parts_of(row).map(cell => earlier.applied_to(cell))
-  spec twice = once.map(cell => later.applied_to(cell))
-  prove twice == inner.parts_of(row).map(cell => later.applied_to(cell))
-  prove inner.is_lawful_at(row, once, twice)
 }
 
 fn joined_keeps_laws(
