@@ -122,3 +122,12 @@ test "a lens whose update reaches further after a write is caught, just as set s
     mismatch: :wholes([2, 6], [2, 2]),
   }
 }
+
+test "a sample that isn't equal to itself needs an equality of the user's own" {
+  itself = identity<F64>()
+  nan = 0.0 / 0.0
+  expect itself.check_lens([1.0], [nan])?.law == :read_back
+  expect itself.check_lens([nan], [nan], have_same_bits, have_same_bits) is none
+}
+
+fn have_same_bits(a: F64, b: F64) -> Bool { a.bits() == b.bits() }
