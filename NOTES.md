@@ -1,7 +1,7 @@
 # Notes
 
 ## Open questions
-- Rule 6 doesn't say which writes count as "my samples" when a whole has several targets. Trying every way to give them the sample parts would take exponential time, so a checker tries the writes under "Other rules". A fault that needs some other mix of parts can be missed. With one target, nothing is left out.
+- Rule 6 doesn't say which writes count as "my samples" when a whole has several targets. Trying every way to give them the sample parts would take exponential time, so a checker tries the writes under "Other rules". A fault that needs some other mix of parts can be missed. With one target, every sample part and every pair of them is tried.
 - SPEC.md doesn't say what a checker should do with a sample that isn't equal to itself, such as NaN under `==`. It reports a broken law, even for a lawful path, since by that equality no path could read the value back.
 - SPEC.md doesn't say what a checker should do when it's given no samples. It tries the laws that it still can, and returns none if they hold, as for any other pass.
 - SPEC.md doesn't say whether an update may change a part's type. It may not: a path writes the type that it reads.

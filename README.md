@@ -105,6 +105,8 @@ Say `Lens` only if there's always exactly one target, since `get` panics if it f
 - **A lens** also has exactly one target.
 - **A prism** also has at most one, and matching and building undo each other.
 
+With several targets, a checker doesn't try every mix of your parts. It writes each part to all of the targets, and to just some of them, and it deals the parts out in turn. Your equality has to find each value the same as itself, which `==` doesn't for NaN.
+
 A Counterexample has the `law`, the `whole` to start from, the `writes` to make and the `mismatch` that results. It prints as those steps, if your types can be printed.
 
 ```stet
@@ -121,18 +123,29 @@ test "a setter that shouts isn't lawful, unless case doesn't matter" {
 
 ## What's proved
 
-The proofs are in proved.stet. They hold for any functions that you give to `lens` and `prism`, with Int standing in for your types, and for the calls that return.
+The proofs are in proved.stet and proofs/. They hold for the calls that return, and for any functions that you give to `lens`, `prism` and `traversal`, with Int and two records standing in for your types. Where they cover `modify`, it's with any function that doesn't fail or keep state.
 
-- A lens's `get` and `set`, and a prism's `first`, `set` and `build`, give just what your functions say.
-- `set` through one of those prisms leaves a value that it doesn't match alone, even if its functions are unlawful.
-- Joining two of those lenses or prisms, in any mix, keeps the three laws of reading and writing if both do, and `set` still leaves a value with no target alone. If matching and building undo each other in two prisms, they do in the joined prism too.
-- `set` through `items` writes every item, and through `at`, `key` or `entry` it writes its target and no other item or key's value. A Map's order is only tested.
-- If `check_lens` passes one of those lenses, writing back changes none of the sample wholes. If `check_prism` passes one of those prisms, matching and building undo each other on the samples. Both are proved only for `==`.
+**Reading and writing**
+- `get`, `first`, `targets`, `count` and `build` give just what your functions say.
+- `set` and `modify` change each part that your functions found, and give back what your functions rebuild from those. A value with no target is left alone, even if the functions are unlawful.
+- Through `items`, `at`, `values`, `key` and `items().filter(…)`, they change the targets and no other item or key's value, and so does `set` through `entry`. Through `plus` of two of your traversals, they write the first and then the second.
+
+**Joining two of those paths, of any kinds**
+- `targets`, `set` and `modify` reach the inner path's targets in each of the outer one's, and nothing else.
+- If both are lawful, then under `set` and `modify` you read back what you wrote, writing back what you read changes nothing, and a later `set` wins. A value with no target is left alone.
+- If matching and building undo each other in two prisms, they do in the joined prism too.
+
+**The checkers, on one of those paths**
+- If `check_lens` or `check_prism` passes, the three laws of reading and writing hold for every sample whole and pair of sample parts, by your equality. If `check_prism` passes by `==`, matching and building undo each other on the samples too.
+- A counterexample from either is real: it starts from your samples, its steps give the mismatch that it shows, and your equality tells the two sides apart. So neither accuses a lawful path. That's for any equality that finds each value the same as itself.
+- If two of a traversal's targets always read the same, `check_traversal` by `==` reports a fault, provided that a sample whole has both and a sample part differs from their value. That also covers `plus` of two traversals.
 
 ## What's only tested
 
-- Joins that have a traversal, a path type of your own or more than two steps, and the other ready-made steps.
-- `modify`, `update`, `each`, `targets`, `count` and the tree walks, and what happens when a closure fails.
-- The rest of what the checkers catch, and that they never accuse a lawful path. Their verdicts are compared with the laws on about 70,000 small lenses and prisms, and each law has a broken path that has to be caught.
+- A path type of your own, joins of more than two of your paths, most joins with a ready-made step, and the other ready-made steps and their calls. A Map's order is only tested too.
+- That `plus` and `filter` are lawful under the conditions above.
+- `each`, `update`, closures that keep state or fail, and the tree walks. So it's only tested that a joined traversal stays lawful when you give each target its own value through `update`.
+- That an update leaves the value that you still hold as it was, even through `frozen`. That rests on how Stet copies values.
+- The rest of what `check_traversal` catches, that its counterexamples are real and that it never accuses a lawful path, and all three checkers on any other path. Their verdicts are compared with the laws on about 85,000 small lenses, prisms and traversals. They also have to find one planted fault, wherever it lies among the samples.
 
-The tree walks are recursive, so a tree that's too deep for the stack panics. They're tested to 10,000 levels, on a path that never copies.
+`get` checks at run time that a Lens type of your own has a target, and panics if it has none. The tree walks are recursive, so a tree that's too deep for the stack panics. They're tested to 10,000 levels, on a path that never copies.
