@@ -91,7 +91,7 @@ pub type Entry<K: Key + Owned + Copy, V: Owned + Copy> { key: K }
 
 // Goes on to a key's value in a Map as an optional, which makes it a lens. Writing a value for a
 // missing key adds it at the end, and writing none removes the key. It's lawful by `==`, which
-// ignores a Map's order.
+// ignores a Map's order. The other keys stay in order, so a removal visits all of them.
 pub fn Traversal.entry<Self: Traversal<Whole> of Map<K, V>, Whole: Owned + Copy, K: Key + Owned + Copy, V: Owned + Copy>(
   take self,
   take key: K,
@@ -103,13 +103,53 @@ pub Entry<K: Key + Owned + Copy, V: Owned + Copy> is Traversal<Map<K, V>>, Lens<
   fn each<E>(self, whole: Map<K, V>, visit: fn(V?) fails E) fails E { visit(whole.get(@key)) }
 
   fn update<E>(self, edit whole: Map<K, V>, change: fn(edit V?) fails E) fails E {
-    var entry: V? = whole.get(@key)
-    change(edit entry)
-    if take entry is some(value) {
-      whole[@key] = value
-    } else if whole.has(@key) {
-      // swap_remove would be quicker, but would move another key.
-      whole.retain((key, _) => key != @key)
+    // The value is moved out of the Map and back, since `change` may remove it and a copy could be
+    // large.
+    position = whole.position(@key) else whole.size
+    var entry = whole.swap_remove(@key)
+    change(edit entry) catch e {
+      @put_back(edit whole, position, entry)
+      fail e
     }
+
+    @put_back(edit whole, position, entry)
   }
+}
+
+// Restores a Map's order after `swap_remove` took the key from `position`, and moved the last entry
+// into the gap. The key goes back there too, unless `entry` is none.
+fn Entry.put_back<K: Key + Owned + Copy, V: Owned + Copy>(
+  self,
+  edit map: Map<K, V>,
+  position: Size,
+  take entry: V?,
+) {
+  was_last = position >= map.size
+  if take entry is some(value) {
+    map[@key] = value
+    if not was_last { swap_with_last(edit map, position) }
+  } else if not was_last {
+    move_to_end(edit map, position)
+  }
+}
+
+// These two change a Map's order, and nothing else.
+
+fn swap_with_last<K: Key + Owned + Copy, V: Owned + Copy>(edit map: Map<K, V>, position: Size) {
+  require position < map.size
+  claim every other: K { identical(map.get(other), (old map).get(other)) }
+
+  key = copy map.key_at(position)
+  value = map.swap_remove(key) else panic("a Map doesn't have the key that it just gave")
+  map.put(key, value)
+}
+
+fn move_to_end<K: Key + Owned + Copy, V: Owned + Copy>(edit map: Map<K, V>, position: Size) {
+  require position < map.size
+  claim every other: K { identical(map.get(other), (old map).get(other)) }
+
+  var entries = replace(edit map, Map()).into_list()
+  moved = entries.remove(position)
+  entries.push(moved)
+  map = Map.of_pairs(entries)
 }

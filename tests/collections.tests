@@ -1,4 +1,5 @@
 import optics { Lens, Traversal, identity }
+import ./game { Refused }
 
 type Room = hall | cellar | attic | yard
 type Coins = Map<Room, Int>
@@ -53,6 +54,28 @@ test "entry adds, replaces or removes one key, and keeps the others in order" (
   if written is not none {
     expect changed.keys() == if map.has(room) { map.keys() } else { map.keys() + [room] }
   }
+}
+
+test "entry loses no key and keeps their order, even if the closure fails after its edit" {
+  size = each(0..=5)
+  key = each(0..=5)
+  written = each(some(-1), none)
+  is_refused = each(false, true)
+  before = List.filled_by(size, at => (at, at * 10))
+
+  var expected = before.filter(pair => pair.0 != key)
+  if written is some(value) { expected.insert(min(key, size), (key, value)) }
+
+  var map = Map.of_pairs(before), has_failed = false
+  identity<Map<Int, Int>>().entry(key).update(edit map, (edit entry) => {
+    entry = written
+    if is_refused { fail Refused { at: key } }
+  }) catch _ {
+    has_failed = true
+  }
+
+  expect has_failed == is_refused
+  expect map.into_list() == expected
 }
 
 test "entry tells a missing key from one whose value is none" {
