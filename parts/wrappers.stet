@@ -67,8 +67,8 @@ pub Right<L: Owned + Copy, R: Owned + Copy> is Traversal<(L, R)>, Lens<(L, R)> {
 // What `frozen` adds to a path.
 pub type InFrozen<Value: Owned + Copy> {}
 
-// Goes on to the value in a Frozen. It's a lens. An update copies that value, though not the ones
-// in any Frozens that it holds.
+// Goes on to the value in a Frozen. It's a lens. An update copies that value if it's shared, though
+// not the ones in any Frozens that it holds.
 pub fn Traversal.frozen<Self: Traversal<Whole> of Frozen<Value>, Whole: Owned + Copy, Value: Owned + Copy>(
   take self,
 ) -> Then<Whole, Self, InFrozen<Value>> {
@@ -79,9 +79,19 @@ pub InFrozen<Value: Owned + Copy> is Traversal<Frozen<Value>>, Lens<Frozen<Value
   fn each<E>(self, whole: Frozen<Value>, visit: fn(Value) fails E) fails E { whole.read(visit) }
 
   fn update<E>(self, edit whole: Frozen<Value>, change: fn(edit Value) fails E) fails E {
-    // edit_value could save the copy, but it refuses a closure that may wait.
-    var value = copy whole.value
-    change(edit value)
-    whole = Frozen.of(value)
+    // edit_value would do this, but it refuses a closure that may wait. A failure is held back
+    // until the value is frozen again, or the old one would have to be kept, and so copied.
+    var failure: E? = none
+    whole = refrozen(whole, (edit value) => change(edit value) catch e { failure = some(e) })
+    if take failure is some(e) { fail e }
   }
+}
+
+fn refrozen<Value: Owned + Copy>(
+  take frozen: Frozen<Value>,
+  change: fn(edit Value),
+) -> Frozen<Value> {
+  var value = frozen.into_owned()
+  change(edit value)
+  Frozen.of(value)
 }

@@ -1,5 +1,5 @@
 import optics { Lens, Prism, Traversal, identity }
-import ./game { Stats, health_lens }
+import ./game { Refused, Stats, health_lens }
 
 test "present reaches a value that's there, and never adds one" (number: Int?, written: Int) {
   present = identity<Int?>().present()
@@ -23,4 +23,17 @@ test "an update through frozen isn't seen by the value's other owners" {
   health.update(edit current, (edit points) => points -= 4)
   expect current.value == Stats { health: 5, armor: 2 }
   expect health.get(history[0]) == 9
+}
+
+test "an update through frozen that fails isn't seen by the value's other owners either" {
+  numbers = identity<Frozen<List<Int>>>().frozen().items()
+  var current = Frozen<List<Int>>.of([1, 2])
+  history = [current]
+  expect numbers.update(edit current, (edit number) => {
+    if number == 2 { fail Refused { at: number } }
+    number = 0
+  }) fails Refused { at: 2 }
+
+  expect numbers.targets(current) == [0, 2]
+  expect numbers.targets(history[0]) == [1, 2]
 }
