@@ -90,3 +90,17 @@ test "a counterexample prints as steps to follow" {
       found [1, 2]
     """
 }
+
+fn words_in(line: Text) -> List<Text> { line.split_text(", ").map(word => Text(word)) }
+fn with_words(_line: Text, words: List<Text>) -> Text { words.join(", ") }
+
+test "a printed counterexample shows where each text begins and ends" {
+  found = traversal(words_in, with_words).check_traversal([""], ["x, y"]) else panic("missed")
+  expect "{found}" == """
+    broken law: you read back what you wrote
+      start with ""
+      write ["x, y"]
+      expected the targets ["x, y"]
+      found ["x", "y"]
+    """
+}
