@@ -1,0 +1,43 @@
+// A reader can tell any two counterexamples apart by how they print.
+import optics { Counterexample }
+
+const awkward: List<Text> = ["", " ", "a", "a ", "a, a", `a", "a`, "\n", "a\n  found a", "[a]"]
+
+// Space at the end of a line can't be seen.
+fn as_seen(found: Counterexample<Text, Text>) -> Text {
+  "{found}".lines().map(line => line.trim_end()).join("\n")
+}
+
+fn short_lists() -> List<List<Text>> {
+  var lists: List<List<Text>> = [[]]
+  for first in awkward {
+    lists.push([first])
+    for second in awkward { lists.push([first, second]) }
+  }
+
+  lists
+}
+
+test "no two counterexamples look the same, whichever of their texts differ" {
+  plain = Counterexample<Text, Text> {
+    law: :read_back,
+    whole: "plain",
+    writes: [],
+    mismatch: :target_count(0),
+  }
+
+  var all = awkward.map(whole => Counterexample { ..plain, whole })
+  for expected in awkward {
+    for found in awkward {
+      all.push(Counterexample { ..plain, mismatch: :wholes(expected, found) })
+    }
+  }
+
+  for list in short_lists() {
+    all.push(Counterexample { ..plain, writes: [list] })
+    all.push(Counterexample { ..plain, mismatch: :targets(list, ["plain"]) })
+    all.push(Counterexample { ..plain, mismatch: :targets(["plain"], list) })
+  }
+
+  expect Set.of(all.map(as_seen)).size == all.size
+}
