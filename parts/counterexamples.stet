@@ -37,15 +37,17 @@ pub data Counterexample<Whole: Owned + Copy, Part: Owned + Copy> {
 
 Counterexample<Whole: Owned + Copy + Shown, Part: Owned + Copy + Shown> is Shown {
   fn text(self) -> Text {
-    var text = "broken law: {@law.wording}\n  start with {@whole}\n"
-    for parts in @writes { text.add("  write {listed(parts)}\n") }
+    var text = "broken law: {@law.wording}\n  start with {literal(@whole)}\n"
+    for parts in @writes { text.add("  write {parts}\n") }
     text + match @mismatch {
-      :targets(expected, found) =>
-        "  expected the targets {listed(expected)}\n  found {listed(found)}"
-      :wholes(expected, found) => "  expected {expected}\n  found {found}"
+      :targets(expected, found) => "  expected the targets {expected}\n  found {found}"
+      :wholes(expected, found) => "  expected {literal(expected)}\n  found {literal(found)}"
       :target_count(found) => "  found {found.with_noun("target", "targets")}"
     }
   }
 }
 
-fn listed<Part: Shown>(parts: [Part]) -> Text { "[{parts.map(part => "{part}").join(", ")}]" }
+// Returns a value as it prints inside a list, where a Text is quoted and escaped.
+fn literal<T: Owned + Copy + Shown>(value: T) -> Text {
+  "{[value]}".trim_prefix("[").trim_suffix("]")
+}
