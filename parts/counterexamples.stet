@@ -38,16 +38,20 @@ pub data Counterexample<Whole: Owned + Copy, Part: Owned + Copy> {
 Counterexample<Whole: Owned + Copy + Shown, Part: Owned + Copy + Shown> is Shown {
   fn text(self) -> Text {
     var text = "broken law: {@law.wording}\n  start with {literal(@whole)}\n"
-    for parts in @writes { text.add("  write {parts}\n") }
+    for parts in @writes { text.add("  write {listed(parts)}\n") }
     text + match @mismatch {
-      :targets(expected, found) => "  expected the targets {expected}\n  found {found}"
+      :targets(expected, found) =>
+        "  expected the targets {listed(expected)}\n  found {listed(found)}"
       :wholes(expected, found) => "  expected {literal(expected)}\n  found {literal(found)}"
       :target_count(found) => "  found {found.with_noun("target", "targets")}"
     }
   }
 }
 
-// Returns a value as it prints inside a list, where a Text is quoted and escaped.
+// A List of Ascii would print as one string, so this prints each part by itself.
+fn listed<Part: Owned + Copy + Shown>(parts: [Part]) -> Text { "[{parts.map(literal).join(", ")}]" }
+
+// Returns a value as it prints inside a tuple, where a Text is quoted and escaped.
 fn literal<T: Owned + Copy + Shown>(value: T) -> Text {
-  "{[value]}".trim_prefix("[").trim_suffix("]")
+  "{(value, 0)}".trim_prefix("(").trim_suffix(", 0)")
 }

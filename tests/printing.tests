@@ -41,3 +41,23 @@ test "no two counterexamples look the same, whichever of their texts differ" {
 
   expect Set.of(all.map(as_seen)).size == all.size
 }
+
+test "bytes and Ascii parts print one by one, like any others" {
+  bytes = Counterexample<u8, u8> {
+    law: :read_back,
+    whole: 1,
+    writes: [[2, 3]],
+    mismatch: :target_count(0),
+  }
+
+  expect "{bytes}".contains("start with 1\n  write [2, 3]\n")
+
+  tiles = Counterexample<Ascii, Ascii> {
+    law: :read_back,
+    whole: '[',
+    writes: [['#', '.']],
+    mismatch: :target_count(0),
+  }
+
+  expect "{tiles}".contains("start with 91\n  write [35, 46]\n")
+}
