@@ -58,7 +58,7 @@ These methods make a longer path:
 
 A path is a Lens if all of its steps are, and a Prism if all of its steps are. Every path is a Traversal. Steps that don't fit together don't compile.
 
-Two steps are lawful only with care. A write through `filter` has to leave its targets passing the test, and the two sides of `plus` have to reach separate parts.
+Two steps are lawful only with care. A write through `filter` has to leave its targets passing the test. The two sides of `plus` have to reach separate parts, and neither may change which targets the other has, as by writing a field that the other's filter tests. The second side finds its targets after the first has written.
 
 ## Using a path
 

@@ -36,7 +36,7 @@ pub type Plus<Whole: Owned + Copy, Front: Traversal<Whole>, Back: Traversal<Whol
 }
 
 // Returns the path to this one's targets, followed by those of `other`. It's lawful if both are,
-// and they reach separate parts, so that the order of their writes makes no difference.
+// they reach separate parts, and neither's writes change which targets the other has.
 pub fn Traversal.plus<Self: Traversal<Whole>, Whole: Owned + Copy, Other: Traversal<Whole> of Self.Part>(
   take self,
   take other: Other,

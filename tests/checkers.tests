@@ -1,4 +1,4 @@
-import optics { Counterexample, Traversal, identity, traversal }
+import optics { Counterexample, Traversal, identity, lens, traversal }
 import ./game { Stats, World, each_enemy, health_lens, hero_lens, stats_lens }
 
 const numbers = identity<List<Int>>()
@@ -103,4 +103,23 @@ test "a printed counterexample shows where each text begins and ends" {
       expected the targets ["x, y"]
       found ["x", "y"]
     """
+}
+
+fn armor_of(stats: Stats) -> Int { stats.armor }
+fn with_armor(stats: Stats, armor: Int) -> Stats { Stats { ..stats, armor } }
+fn is_alive(stats: Stats) -> Bool { stats.health > 0 }
+
+test "plus is unlawful if one side writes what the other's filter tests, and that's caught" {
+  everyone = identity<List<Stats>>().items()
+  all_health = everyone.then(health_lens)
+  living_armor = everyone.filter(is_alive).then(lens(armor_of, with_armor))
+  fallen: List<Stats> = [Stats { health: 0, armor: 1 }]
+  mixed = fallen + [Stats { health: 3, armor: 1 }]
+  expect all_health.check_traversal([mixed], [0, 5]) is none
+  expect living_armor.check_traversal([mixed], [0, 5]) is none
+
+  both = all_health.plus(living_armor)
+  expect both.targets(fallen) == [0]
+  expect both.set(fallen, 5) == [Stats { health: 5, armor: 5 }]
+  expect both.check_traversal([fallen], [5])?.mismatch == :targets([5], [5, 5])
 }
