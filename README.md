@@ -138,7 +138,7 @@ The proofs are in proved.stet and proofs/. They hold for the calls that return, 
 **The checkers, on one of those paths**
 - If `check_lens` or `check_prism` passes, the three laws of reading and writing hold for every sample whole and pair of sample parts, by your equality. If `check_prism` passes by `==`, matching and building undo each other on the samples too.
 - A counterexample from either is real: it starts from your samples, its steps give the mismatch that it shows, and your equality tells the two sides apart. So neither accuses a lawful path. That's for any equality that finds each value the same as itself.
-- If two of a traversal's targets always read the same, `check_traversal` by `==` reports a fault, provided that a sample whole has both and a sample part differs from their value. That also covers `plus` of two traversals.
+- `check_traversal` by `==` catches a traversal, or a `plus` of two, that reaches one target twice, if a sample part differs from that target's value. That's for a repeat that's at the same two positions in every whole with as many targets as your sample.
 
 ## What's only tested
 
@@ -146,6 +146,6 @@ The proofs are in proved.stet and proofs/. They hold for the calls that return, 
 - That `plus` and `filter` are lawful under the conditions above.
 - `each`, `update`, closures that keep state or fail, and the tree walks. So it's only tested that a joined traversal stays lawful when you give each target its own value through `update`.
 - That an update leaves the value that you still hold as it was, even through `frozen`. That rests on how Stet copies values.
-- The rest of what `check_traversal` catches, that its counterexamples are real and that it never accuses a lawful path, and all three checkers on any other path. Their verdicts are compared with the laws on about 85,000 small lenses, prisms and traversals. They also have to find one planted fault, wherever it lies among the samples.
+- The rest of what `check_traversal` catches, such as a repeat whose positions depend on the values, that its counterexamples are real and that it never accuses a lawful path, and all three checkers on any other path. Their verdicts are compared with the laws on about 85,000 small lenses, prisms and traversals. They also have to find one planted fault, wherever it lies among the samples.
 
 `get` checks at run time that a Lens type of your own has a target, and panics if it has none. The tree walks are recursive, so a tree that's too deep for the stack panics. They're tested to 10,000 levels, on a path that never copies.

@@ -206,8 +206,9 @@ pub proof fn a_lawful_prism_passes(given: Samples, prism: InnerPrism) {
   check_prism_reports_real_faults(given, prism)
 }
 
-// A path reaches one target twice if two of its positions always read the same. That's caught,
-// however far apart they are, if any sample part differs from the value there.
+// A path reaches one target twice if two of its positions read the same in every whole that has as
+// many targets as the sample. That's caught, however far apart they are, if any sample part differs
+// from the value there.
 
 pub data Repeat {
   wholes: List<Row>,
@@ -227,7 +228,7 @@ spec fn Repeat.is_in(self, path: any Traversal<Row> of Int) -> Bool {
     and @part != original[@first]
     and every row: Row {
       if path.targets(row) returns found {
-        @second >= found.size or found[@first] == found[@second]
+        found.size != original.size or found[@first] == found[@second]
       }
     }
 }

@@ -46,3 +46,12 @@ test "a repeat is caught if only the last sample part can show it" {
   twice = numbers.items().plus(numbers.items())
   expect twice.check_traversal([List.filled(5, 7)], [7, 7, 7, 7, 1])?.law == :read_back
 }
+
+fn is_odd(number: Int) -> Bool { number % 2 != 0 }
+
+test "a repeat is caught where its positions depend on the values" (list: List<Int>) {
+  overlapping = numbers.items().filter(is_odd).plus(numbers.items())
+  if list.any(number => is_odd(number) and number != 1) {
+    expect overlapping.check_traversal([list], [1])?.law == :read_back
+  }
+}
