@@ -58,6 +58,8 @@ These methods make a longer path:
 
 A path is a Lens if all of its steps are, and a Prism if all of its steps are. Every path is a Traversal. Steps that don't fit together don't compile.
 
+`entry` is lawful by `==`, which ignores a Map's order: a key that you remove and write again moves to the end. A removal takes time in proportion to the Map's size, so remove many keys with `retain`.
+
 Two steps are lawful only with care. A write through `filter` has to leave its targets passing the test. The two sides of `plus` have to reach separate parts, and neither may change which targets the other has, as by writing a field that the other's filter tests. The second side finds its targets after the first has written.
 
 ## Using a path
@@ -79,7 +81,7 @@ To take a path as a parameter, write its type as `any Traversal<World> of Int`, 
 
 ## A path that never copies
 
-A function that returns a part may have to copy it, and in a tree that can happen again at every level. For a large part or a deep tree, describe the step with a type, which reaches the part where it lies:
+A function that returns a part may have to copy it, and in a tree that can happen again at every level, so that time and memory grow with the square of its depth. For a large part or a deep tree, describe the step with a type, which reaches the part where it lies:
 
 ```stet
 data Contents {}
@@ -94,6 +96,8 @@ Contents is Traversal<Chest>, Lens<Chest> {
 
 expect Contents {}.at(0).first(Chest { label: "tin", loot: [:key] }) == :key
 ```
+
+In a built program, the ready-made steps don't copy what they pass through. The exception is `frozen`, whose update copies a value that's shared, even if it changes nothing, or wherever `Frozen.into_owned` would.
 
 Say `Lens` only if there's always exactly one target, since `get` panics if it finds none. A `Prism` also needs a `build`.
 
@@ -132,7 +136,7 @@ The proofs are in proved.stet and proofs/. They hold for the calls that return, 
 
 **Joining two of those paths, of any kinds**
 - `targets`, `set` and `modify` reach the inner path's targets in each of the outer one's, and nothing else.
-- If both are lawful, then under `set` and `modify` you read back what you wrote, writing back what you read changes nothing, and a later `set` wins. A value with no target is left alone.
+- If both are lawful by `==`, then under `set` and `modify` you read back what you wrote, writing back what you read changes nothing, and a later `set` wins. A value with no target is left alone.
 - If matching and building undo each other in two prisms, they do in the joined prism too.
 
 **The checkers, on one of those paths**
@@ -146,6 +150,7 @@ The proofs are in proved.stet and proofs/. They hold for the calls that return, 
 - That `plus` and `filter` are lawful under the conditions above.
 - `each`, `update`, closures that keep state or fail, and the tree walks. So it's only tested that a joined traversal stays lawful when you give each target its own value through `update`.
 - That an update leaves the value that you still hold as it was, even through `frozen`. That rests on how Stet copies values.
+- That the ready-made steps don't copy.
 - The rest of what `check_traversal` catches, such as a repeat whose positions depend on the values, that its counterexamples are real and that it never accuses a lawful path, and all three checkers on any other path. Their verdicts are compared with the laws on about 85,000 small lenses, prisms and traversals. They also have to find one planted fault, wherever it lies among the samples.
 
 `get` checks at run time that a Lens type of your own has a target, and panics if it has none. The tree walks are recursive, so a tree that's too deep for the stack panics. They're tested to 10,000 levels, on a path that never copies.
