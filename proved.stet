@@ -9,6 +9,7 @@ import ./optics {
 part proofs/modify
 part proofs/joined_traversals
 part proofs/checkers
+part proofs/check_traversal
 
 // A claim about lawful paths needs a whole that's larger than its part. From Int to Int, no lawful
 // traversal could have two targets, and no lawful prism could miss.
