@@ -109,7 +109,9 @@ Say `Lens` only if there's always exactly one target, since `get` panics if it f
 - **A lens** also has exactly one target.
 - **A prism** also has at most one, and matching and building undo each other.
 
-With several targets, a checker doesn't try every mix of your parts. It writes each part to all of the targets, and to just some of them, and it deals the parts out in turn. Your equality has to find each value the same as itself, which `==` doesn't for NaN.
+With several targets, a checker gives any two of your parts to any two targets, in a write that it reads back and then undoes. It also writes each part to just some of the targets. It doesn't try every mix of your parts, so **it may miss a fault that needs particular parts at three or more targets at once.** It only tries "the later of two writes wins" on writes that give all the targets one part, or deal the parts out in turn. Its time grows with the square of the number of parts, and as n log n for n targets.
+
+Your equality has to find each value the same as itself, which `==` doesn't for NaN.
 
 A Counterexample has the `law`, the `whole` to start from, the `writes` to make and the `mismatch` that results. It prints as those steps, if your types can be printed.
 
@@ -143,6 +145,7 @@ The proofs are in proved.stet and proofs/. They hold for the calls that return, 
 - If `check_lens` or `check_prism` passes, the three laws of reading and writing hold for every sample whole and pair of sample parts, by your equality. If `check_prism` passes by `==`, matching and building undo each other on the samples too.
 - A counterexample from either is real: it starts from your samples, its steps give the mismatch that it shows, and your equality tells the two sides apart. So neither accuses a lawful path. That's for any equality that finds each value the same as itself.
 - `check_traversal` by `==` catches a traversal, or a `plus` of two, that reaches one target twice, if a sample part differs from that target's value. That's for a repeat that's at the same two positions in every whole with as many targets as your sample.
+- `check_traversal` catches a traversal, or a `plus` of two, if every write that gives two of your parts to two particular targets fails to read back or to be undone. That's by any equality, and in any order of your samples. That the checker's write hands each target its own part is only tested.
 
 ## What's only tested
 

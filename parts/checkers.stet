@@ -7,7 +7,9 @@ part of optics
 // Tries the laws that every path should keep. In each of `wholes`, it writes each of `parts` to all
 // the targets, and then deals them out in turn from each starting point. It tries every pair of
 // those writes, so its time grows with the square of the number of parts. It also writes each part
-// to just some of the targets, which exposes a path that reaches one of them twice.
+// to just some of the targets, which exposes a path that reaches one of them twice. Last, it gives
+// any two parts to any two targets, in a write that it reads back and undoes. For n targets, its
+// time grows as n log n.
 pub fn Traversal.check_traversal<Self: Traversal<Whole>, Whole: Owned + Copy>(
   self,
   wholes: [Whole],
@@ -20,6 +22,7 @@ pub fn Traversal.check_traversal<Self: Traversal<Whole>, Whole: Owned + Copy>(
       else check_write_back(self, whole, same_whole)
       else check_writes(self, whole, parts, same_whole, same_part)
       else check_partial_writes(self, whole, parts, same_part)
+      else check_mixed_writes(self, whole, parts, same_whole, same_part)
     if found is not none { return found }
   }
 
@@ -151,15 +154,8 @@ internal fn check_writes<P: Traversal<Whole>, Whole: Owned + Copy>(
   }
 
   for at, written in trials {
-    found = write(path, results[at], original)
-    if not same_whole(whole, found) {
-      return Counterexample {
-        law: :only_targets,
-        whole,
-        writes: [written, original],
-        mismatch: :wholes(whole, found),
-      }
-    }
+    found = check_undo(path, whole, original, written, results[at], same_whole)
+    if found is not none { return found }
   }
 
   none
@@ -198,6 +194,46 @@ internal fn partial_write<Part: Owned + Copy>(
   List.filled_by(original.size, at => if ((at >> bit) & 1) == 1 { part } else { original[at] })
 }
 
+// Writes two parts in alternating runs of 1, 2, 4 and so on targets, for every two parts in both
+// orders. Any two positions differ in some bit, so one of those writes gives them one part each.
+// `check_writes` has already given them both the same part.
+internal fn check_mixed_writes<P: Traversal<Whole>, Whole: Owned + Copy>(
+  path: P,
+  whole: Whole,
+  parts: [P.Part],
+  same_whole: fn(Whole, Whole) -> Bool,
+  same_part: fn(P.Part, P.Part) -> Bool,
+) -> Counterexample<Whole, P.Part>? {
+  original = path.targets(whole)
+  if original.size < 2 { return none }
+  for first, if_clear in parts {
+    for second, if_set in parts {
+      if first == second { continue }
+      for bit in 0..(original.size - 1).bit_width() {
+        written = mixed_write(original.size, if_clear, if_set, bit)
+        changed = write(path, whole, written)
+        found = check_read_back(path, whole, written, changed, same_part)
+          else check_undo(path, whole, original, written, changed, same_whole)
+        if found is not none { return found }
+      }
+    }
+  }
+
+  none
+}
+
+// Chooses each position's part by whether it has the bit set.
+internal fn mixed_write<Part: Owned + Copy>(
+  target_count: Size,
+  if_clear: Part,
+  if_set: Part,
+  bit: Int,
+) -> List<Part> {
+  require 0 <= bit < 64
+
+  List.filled_by(target_count, at => if ((at >> bit) & 1) == 1 { if_set } else { if_clear })
+}
+
 // `changed` is what came of writing `written` to `whole`.
 internal fn check_read_back<P: Traversal<Whole>, Whole: Owned + Copy>(
   path: P,
@@ -209,6 +245,25 @@ internal fn check_read_back<P: Traversal<Whole>, Whole: Owned + Copy>(
   found = path.targets(changed)
   if are_same(written, found, same_part) { return none }
   Counterexample { law: :read_back, whole, writes: [written], mismatch: :targets(written, found) }
+}
+
+// `changed` is what came of writing `written` to `whole`, whose targets were `original`.
+internal fn check_undo<P: Traversal<Whole>, Whole: Owned + Copy>(
+  path: P,
+  whole: Whole,
+  original: List<P.Part>,
+  written: List<P.Part>,
+  changed: Whole,
+  same_whole: fn(Whole, Whole) -> Bool,
+) -> Counterexample<Whole, P.Part>? {
+  found = write(path, changed, original)
+  if same_whole(whole, found) { return none }
+  Counterexample {
+    law: :only_targets,
+    whole,
+    writes: [written, original],
+    mismatch: :wholes(whole, found),
+  }
 }
 
 // Equal parts expose a path that merges duplicates, and different ones a path that sorts its

@@ -32,7 +32,53 @@ spec fn Samples.always_fail(self, path: any Traversal<Row> of Int, pair: TwoTarg
     }
 }
 
-pub proof fn a_fault_at_two_targets_is_caught(
+proof fn a_fault_at_two_targets_is_caught(
+  given: Samples,
+  path: any Traversal<Row> of Int,
+  pair: TwoTargets,
+) {
+  require given.always_fail(path, pair)
+  claim if path.check_traversal(
+    given.wholes, given.parts, given.same_whole, given.same_part,
+  ) returns verdict {
+    verdict is not none
+  }
+
+  spec whole = pair.whole
+  spec original = path.targets(whole)
+
+  if pair.first_part == pair.second_part {
+    // Writing that part to all the targets shows the fault.
+    prove if optics.check_writes(
+      path, whole, given.parts, given.same_whole, given.same_part,
+    ) returns verdict {
+      verdict is not none
+    }
+  } else {
+    // So does the mixed write for the highest bit in which the positions differ.
+    spec bit = (pair.first ^ pair.second).bit_width() - 1
+    a_bit_differs(pair.first, pair.second, original.size - 1)
+
+    prove if optics.mixed_write(
+      original.size, pair.first_part, pair.second_part, bit,
+    ) returns written
+        and optics.write(path, whole, written) returns changed
+        and optics.check_read_back(path, whole, written, changed, given.same_part) returns none
+        and optics.check_undo(
+          path, whole, original, written, changed, given.same_whole,
+        ) returns verdict {
+      verdict is not none
+    }
+
+    prove if optics.check_mixed_writes(
+      path, whole, given.parts, given.same_whole, given.same_part,
+    ) returns verdict {
+      verdict is not none
+    }
+  }
+}
+
+pub proof fn a_fault_at_two_targets_of_a_traversal_is_caught(
   given: Samples,
   path: InnerTraversal,
   pair: TwoTargets,
@@ -43,4 +89,22 @@ pub proof fn a_fault_at_two_targets_is_caught(
   ) returns verdict {
     verdict is not none
   }
+
+  a_fault_at_two_targets_is_caught(given, path, pair)
+}
+
+pub proof fn a_fault_at_two_targets_of_plus_is_caught(
+  given: Samples,
+  front: InnerTraversal,
+  back: InnerTraversal,
+  pair: TwoTargets,
+) {
+  require given.always_fail(front.plus(back), pair)
+  claim if front.plus(back).check_traversal(
+    given.wholes, given.parts, given.same_whole, given.same_part,
+  ) returns verdict {
+    verdict is not none
+  }
+
+  a_fault_at_two_targets_is_caught(given, front.plus(back), pair)
 }

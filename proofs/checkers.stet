@@ -259,7 +259,7 @@ proof fn a_bit_differs(first: Size, second: Size, last: Size) {
 
   spec bit = (first ^ second).bit_width() - 1
   claim 0 <= bit < last.bit_width()
-  claim ((first >> bit) & 1) != ((second >> bit) & 1)
+  claim ((first >> bit) & 1) == 0 and ((second >> bit) & 1) == 1
 }
 
 pub type InnerTraversal = FunctionTraversal<Row, Int>
