@@ -145,7 +145,10 @@ The proofs are in proved.stet and proofs/. They hold for the calls that return, 
 - If `check_lens` or `check_prism` passes, the three laws of reading and writing hold for every sample whole and pair of sample parts, by your equality. If `check_prism` passes by `==`, matching and building undo each other on the samples too.
 - A counterexample from either is real: it starts from your samples, its steps give the mismatch that it shows, and your equality tells the two sides apart. So neither accuses a lawful path. That's for any equality that finds each value the same as itself.
 - `check_traversal` by `==` catches a traversal, or a `plus` of two, that reaches one target twice, if a sample part differs from that target's value. That's for a repeat that's at the same two positions in every whole with as many targets as your sample.
-- `check_traversal` catches a traversal, or a `plus` of two, if every write that gives two of your parts to two particular targets fails to read back or to be undone. That's by any equality, and in any order of your samples. That the checker's write hands each target its own part is only tested.
+- `check_traversal` catches a traversal, or a `plus` of two, if every write that gives two of your parts to two particular targets fails to read back or to be undone. That's by any equality, and in any order of your samples.
+- If `check_traversal` reports a bad write through a traversal, that's real: it starts from a sample whole, each target gets a sample part or its old value, the writes give the mismatch that it shows, and your equality tells the two sides apart.
+
+Those last two take the checker's own way of making a write as given. That it hands each target its own part is only tested.
 
 ## What's only tested
 
@@ -154,6 +157,7 @@ The proofs are in proved.stet and proofs/. They hold for the calls that return, 
 - `each`, `update`, closures that keep state or fail, and the tree walks. So it's only tested that a joined traversal stays lawful when you give each target its own value through `update`.
 - That an update leaves the value that you still hold as it was, even through `frozen`. That rests on how Stet copies values.
 - That the ready-made steps don't copy.
-- The rest of what `check_traversal` catches, such as a repeat whose positions depend on the values, that its counterexamples are real and that it never accuses a lawful path, and all three checkers on any other path. Their verdicts are compared with the laws on about 85,000 small lenses, prisms and traversals. They also have to find one planted fault, wherever it lies among the samples.
+- The rest of what `check_traversal` catches, such as a repeat whose positions depend on the values, its reports that `update` and `each` disagree, that it never accuses a lawful path, and all three checkers on any other path. Their verdicts are compared with the laws on about 85,000 small lenses, prisms and traversals. They also have to find one planted fault, wherever it lies among the samples.
+- How long a check takes.
 
 `get` checks at run time that a Lens type of your own has a target, and panics if it has none. The tree walks are recursive, so a tree that's too deep for the stack panics. They're tested to 10,000 levels, on a path that never copies.

@@ -1,6 +1,6 @@
 // Checkers that try the laws on a user's samples. Each returns the first counterexample that it
 // finds. If it returns none, that proves nothing about other values. The helpers that are
-// `internal` are named by proofs/checkers.stet.
+// `internal` are named in proofs/.
 
 part of optics
 
@@ -268,7 +268,10 @@ internal fn check_undo<P: Traversal<Whole>, Whole: Owned + Copy>(
 
 // Equal parts expose a path that merges duplicates, and different ones a path that sorts its
 // targets.
-fn trial_writes<Part: Owned + Copy>(parts: [Part], target_count: Size) -> List<List<Part>> {
+internal fn trial_writes<Part: Owned + Copy>(
+  parts: [Part],
+  target_count: Size,
+) -> List<List<Part>> {
   if target_count == 0 { return [] }
   var writes = parts.map(part => List.filled(target_count, part))
   if target_count > 1 and parts.size > 1 {

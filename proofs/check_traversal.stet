@@ -1,4 +1,4 @@
-// What `check_traversal` can't miss among several targets.
+// What `check_traversal` can't miss among several targets, and that what it reports is real.
 
 part of proved
 
@@ -107,4 +107,88 @@ pub proof fn a_fault_at_two_targets_of_plus_is_caught(
   }
 
   a_fault_at_two_targets_is_caught(given, front.plus(back), pair)
+}
+
+// A counterexample is real: its writes come from the samples, making them gives the mismatch that
+// it reports, and the user's equality tells the two sides of that apart.
+
+// Each target gets a sample part or keeps its value.
+spec fn Samples.may_write(self, original: [Int], written: [Int]) -> Bool {
+  written.size == original.size
+    and every at in 0..written.size { @parts.has(written[at]) or written[at] == original[at] }
+}
+
+spec fn Samples.is_real_for_traversal(
+  self,
+  path: InnerTraversal,
+  fault: Counterexample<Row, Int>,
+) -> Bool {
+  whole = fault.whole
+  original = path.targets(whole)
+  if not @wholes.has(whole) { return false }
+  if not every written in fault.writes { @may_write(original, written) } { return false }
+
+  match fault.mismatch {
+    :targets(expected, found) => not @reads_back(expected, found) and match fault.law {
+      // This leaves out that `found` is what `update` reached.
+      :same_targets => fault.writes.is_empty() and expected == original
+      :read_back => fault.writes is [written]
+        and expected == written
+        and found == path.targets(optics.write(path, whole, written))
+      else => false
+    }
+    :wholes(expected, found) => not @same_whole(expected, found) and match fault.law {
+      :left_alone | :write_back => fault.writes is [written]
+        and written == original
+        and expected == whole
+        and found == optics.write(path, whole, written)
+      :last_write_wins => fault.writes is [earlier, later]
+        and expected == optics.write(path, whole, later)
+        and found == optics.write(path, optics.write(path, whole, earlier), later)
+      :only_targets => fault.writes is [earlier, later]
+        and later == original
+        and expected == whole
+        and found == optics.write(path, optics.write(path, whole, earlier), later)
+      else => false
+    }
+    :target_count(_) => false
+  }
+}
+
+pub proof fn check_traversal_reports_real_faults(given: Samples, path: InnerTraversal) {
+  claim if path.check_traversal(
+    given.wholes, given.parts, given.same_whole, given.same_part,
+  ) returns some(fault) {
+    given.is_real_for_traversal(path, fault)
+  }
+
+  prove every whole in given.wholes {
+    if optics.trial_writes(given.parts, path.targets(whole).size) returns trials {
+      every written in trials {
+        every part in written { given.parts.has(part) }
+      }
+    }
+  }
+
+  prove every whole in given.wholes {
+    if optics.check_writes(
+      path, whole, given.parts, given.same_whole, given.same_part,
+    ) returns some(fault) {
+      given.is_real_for_traversal(path, fault)
+    }
+  }
+
+  prove every whole in given.wholes {
+    if optics.check_partial_writes(path, whole, given.parts, given.same_part) returns some(fault) {
+      given.is_real_for_traversal(path, fault)
+    }
+  }
+
+  prove every whole in given.wholes {
+    if optics.check_mixed_writes(
+      path, whole, given.parts, given.same_whole, given.same_part,
+    ) returns some(fault) {
+      given.is_real_for_traversal(path, fault)
+    }
+  }
 }
