@@ -97,7 +97,7 @@ Contents is Traversal<Chest>, Lens<Chest> {
 expect Contents {}.at(0).first(Chest { label: "tin", loot: [:key] }) == :key
 ```
 
-In a built program, the ready-made steps don't copy what they pass through. The exception is `frozen`, whose update copies a value that's shared, even if it changes nothing, or wherever `Frozen.into_owned` would.
+In a built program, the ready-made steps don't copy what they pass through. The exception is `frozen`, whose update copies a value that's shared, even if it changes nothing, or wherever `Frozen.into_owned` would. So a `rewrite` through `frozen` doesn't keep shared subtrees shared, even where the rule changes nothing. That can take exponential time and memory: a tree of 20 levels that shares both children at each grows to two million nodes, which take 85 MB even if they hold nothing else.
 
 Say `Lens` only if there's always exactly one target, since `get` panics if it finds none. A `Prism` also needs a `build`.
 
