@@ -55,12 +55,13 @@ These methods make a longer path:
 | `.frozen()` | Lens | The value in a Frozen |
 | `.filter(test)` | Traversal | The same targets, if they pass the test |
 | `.plus(path)` | Traversal | The same targets, and then those of another path from the same whole |
+| `.anywhere(path)` | Traversal | Given a path from a node to its children, the targets of another path at any depth |
 
 A path is a Lens if all of its steps are, and a Prism if all of its steps are. Every path is a Traversal. Steps that don't fit together don't compile.
 
 `entry` is lawful by `==`, which ignores a Map's order: a key that you remove and write again moves to the end. A removal takes time in proportion to the Map's size, so remove many keys with `retain`.
 
-Two steps are lawful only with care. A write through `filter` has to leave its targets passing the test. The two sides of `plus` have to reach separate parts, and neither may change which targets the other has, as by writing a field that the other's filter tests. The second side finds its targets after the first has written.
+Three steps are lawful only with care. A write through `filter` has to leave its targets passing the test. The two sides of `plus` have to reach separate parts, and neither may change which targets the other has, as by writing a field that the other's filter tests. The second side finds its targets after the first has written. `anywhere` has its condition below.
 
 ## Using a path
 
@@ -78,6 +79,38 @@ Two steps are lawful only with care. A write through `filter` has to leave its t
 A closure may fail, which stops the walk and passes the failure on. `modify` and `rewrite` then change nothing, but `update` may keep some of its edits.
 
 To take a path as a parameter, write its type as `any Traversal<World> of Int`, or the same with Lens or Prism.
+
+## Passes over a whole tree
+
+These all start from your path from a node to its children. In this one, a let's children are its value and then its body:
+
+```stet
+type Term = number(Int) | variable(Text) | add(Term, Term) | let(Text, Term, Term)
+
+fn children_of(term: Term) -> List<Term> {
+  if term is :add(first, second) | :let(_, first, second) { [first, second] } else { [] }
+}
+
+fn with_children(term: Term, parts: List<Term>) -> Term {
+  if term is :let(name, _, _) { :let(name, parts[0], parts[1]) } else { :add(parts[0], parts[1]) }
+}
+
+const children = traversal(children_of, with_children)
+const x = Term.variable("x")
+```
+
+**Any depth.** `children.anywhere(path)` is a traversal from the root. If `path` has targets in a node, the root included, those are the targets, and nothing below that node is searched. Otherwise it goes on to the node's children, in order. What you write isn't searched.
+
+```stet
+fn name_in(term: Term) -> Text? { if term is :variable(name) { name } else { none } }
+fn named(take name: Text) -> Term { :variable(name) }
+
+const names = children.anywhere(prism(name_in, named))
+
+expect names.targets(:add(x, :add(:number(1), :variable("y")))) == ["x", "y"]
+```
+
+It's lawful if both paths are, and **no write gives the second path a target in a node above the one written.** A second path that goes by a node's case alone keeps that. One that also matches a sum ending in `y` doesn't, since renaming `x` to `y` in `1 + x` makes the sum match.
 
 ## A path that never copies
 

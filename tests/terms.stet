@@ -1,0 +1,83 @@
+// A compiler's terms and paths, which the tests of whole-tree passes share.
+import optics { Traversal, prism, traversal }
+
+pub type Term =
+  | number(Int)
+  | variable(Text)
+  | add(Term, Term)
+  | multiply(Term, Term)
+  | let(name: Text, value: Term, body: Term)
+
+Term is Shown {
+  fn text(self) -> Text {
+    match self {
+      :number(value) => "{value}"
+      :variable(name) => name
+      :add(left, right) => "{operand(left)} + {operand(right)}"
+      :multiply(left, right) => "{operand(left)} * {operand(right)}"
+      :let(name, value, body) => "let {name} = {value} in {body}"
+    }
+  }
+}
+
+fn operand(term: Term) -> Text {
+  if term is :number(_) | :variable(_) { "{term}" } else { "({term})" }
+}
+
+pub const a = Term.variable("a")
+pub const b = Term.variable("b")
+pub const c = Term.variable("c")
+pub const d = Term.variable("d")
+pub const x = Term.variable("x")
+pub const y = Term.variable("y")
+
+// Returns `((x + x) + x) + …`.
+pub fn chain_of_sums(sums: Int) -> Term {
+  var term = x
+  for _ in 0..sums { term = :add(term, x) }
+  term
+}
+
+pub fn children_of(term: Term) -> List<Term> {
+  match term {
+    :number(_) | :variable(_) => []
+    :add(first, second) | :multiply(first, second) | :let(_, first, second) => [first, second]
+  }
+}
+
+pub fn with_children(term: Term, parts: List<Term>) -> Term {
+  match term {
+    :number(_) | :variable(_) => term
+    :add(_, _) => :add(parts[0], parts[1])
+    :multiply(_, _) => :multiply(parts[0], parts[1])
+    :let(name, _, _) => :let(name, parts[0], parts[1])
+  }
+}
+
+pub const children = traversal(children_of, with_children)
+
+// The same path, which copies nothing.
+pub data Children {}
+
+pub Children is Traversal<Term> {
+  fn each<E>(self, term: Term, visit: fn(Term) fails E) fails E {
+    if term is :add(first, second) | :multiply(first, second) | :let(_, first, second) {
+      visit(first)
+      visit(second)
+    }
+  }
+
+  fn update<E>(self, edit term: Term, change: fn(edit Term) fails E) fails E {
+    if edit term is :add(first, second) | :multiply(first, second) | :let(_, first, second) {
+      change(edit first)
+      change(edit second)
+    }
+  }
+}
+
+fn name_in(term: Term) -> Text? {
+  if term is :variable(name) { name } else { none }
+}
+
+fn named(take name: Text) -> Term { :variable(name) }
+pub const variable = prism(name_in, named)
