@@ -6,7 +6,7 @@ You write small functions that take one layer of your own type apart and rebuild
 
 ```stet
 // A path's methods come from these traits, so import the ones that you use by name.
-import me/optics { Lens, Traversal, lens, prism }
+import me/optics { Descent, Lens, Traversal, lens, prism }
 
 type Loot = gold(Int) | key
 data Chest { label: Text, loot: List<Loot> }
@@ -75,8 +75,9 @@ Three steps are lawful only with care. A write through `filter` has to leave its
 | `update(edit whole, change)` | Edits the targets in a variable of yours |
 | `each_node(root, visit)` | Given a path from a node to its children, visits a whole tree, from the top down |
 | `rewrite(root, rule)` | Given the same, returns the tree with a rule applied once to each node, from the bottom up |
+| `each_node_in_scope(root, scope, scope_of, visit)`, `rewrite_in_scope(root, scope, scope_of, rule)` | Do the same as those two, and give each node a scope |
 
-A closure may fail, which stops the walk and passes the failure on. `modify` and `rewrite` then change nothing, but `update` may keep some of its edits.
+A closure may fail, which stops the walk and passes the failure on. `modify` and the rewrites then change nothing, but `update` may keep some of its edits.
 
 To take a path as a parameter, write its type as `any Traversal<World> of Int`, or the same with Lens or Prism.
 
@@ -111,6 +112,18 @@ expect names.targets(:add(x, :add(:number(1), :variable("y")))) == ["x", "y"]
 ```
 
 It's lawful if both paths are, and **no write gives the second path a target in a node above the one written.** A second path that goes by a node's case alone keeps that. One that also matches a sum ending in `y` doesn't, since renaming `x` to `y` in `1 + x` makes the sum match.
+
+**Scope.** `each_node_in_scope` and `rewrite_in_scope` take the root's scope, of any Owned type, and a function that gets a parent's scope, the parent, and a child's position from 0. It returns `:enter(scope)` with that child's scope, or `:skip` to leave out the child and everything under it. The other children keep their positions. In a rewrite, it sees the parent as it was before any of its children changed, and a replacement isn't rewritten again.
+
+```stet
+fn binds_x(is_bound: Bool, parent: Term, position: Int) -> Descent<Bool> {
+  :enter(is_bound or (parent is :let("x", _, _) and position == 1))
+}
+
+fn three_for_x(term: Term, is_bound: Bool) -> Term? { if term == x and not is_bound { :number(3) } else { none } }
+
+expect children.rewrite_in_scope(:let("x", x, x), false, binds_x, three_for_x) == :let("x", :number(3), x)
+```
 
 ## A path that never copies
 

@@ -1,5 +1,5 @@
-// A path from a node to its direct children is enough to walk or rewrite a whole tree. Both recurse
-// as deep as the tree goes, so its leaves must have no targets.
+// A path from a node to its direct children is enough to walk or rewrite a whole tree. These all
+// recurse as deep as the tree goes, so its leaves must have no targets.
 
 part of optics
 
@@ -72,4 +72,64 @@ pub Anywhere<Node: Owned + Copy, Children: Traversal<Node> of Node, Inner: Trave
       @children.update(edit whole, (edit child) => @update(edit child, change))
     }
   }
+}
+
+// What a scope function says about a child. It isn't an optional, since a Scope may be one itself.
+pub type Descent<Scope: Owned> = enter(Scope) | skip
+
+// Like `each_node`, but shows each node with its scope. The root has `scope`, and `scope_of` gets a
+// parent's scope, the parent and a child's position, from 0. It gives that child's scope, or skips
+// the child and everything under it.
+pub fn Traversal.each_node_in_scope<Self: Traversal<Node> of Node, Node: Owned + Copy, Scope: Owned, E>(
+  self,
+  root: Node,
+  scope: Scope,
+  scope_of: fn(Scope, Node, Int) -> Descent<Scope> fails E,
+  visit: fn(Node, Scope) fails E,
+) fails E {
+  visit(root, scope)
+  var position = 0
+  @each(root, child => {
+    if scope_of(scope, root, position) is :enter(child_scope) {
+      @each_node_in_scope(child, child_scope, scope_of, visit)
+    }
+
+    position += 1
+  })
+}
+
+// Like `rewrite`, but gives the rule each node's scope, as `each_node_in_scope` does. `scope_of`
+// sees a parent as it was before any of its children changed.
+pub fn Traversal.rewrite_in_scope<Self: Traversal<Node> of Node, Node: Owned + Copy, Scope: Owned, E>(
+  self,
+  take root: Node,
+  scope: Scope,
+  scope_of: fn(Scope, Node, Int) -> Descent<Scope> fails E,
+  rule: fn(Node, Scope) -> Node? fails E,
+) -> Node fails E {
+  var changed = root
+  @rewrite_in_scope_in_place(edit changed, scope, scope_of, rule)
+  changed
+}
+
+fn Traversal.rewrite_in_scope_in_place<Self: Traversal<Node> of Node, Node: Owned + Copy, Scope: Owned, E>(
+  self,
+  edit node: Node,
+  scope: Scope,
+  scope_of: fn(Scope, Node, Int) -> Descent<Scope> fails E,
+  rule: fn(Node, Scope) -> Node? fails E,
+) fails E {
+  // These all come first, or the parent would have to be copied to show it as it was.
+  descents = List.filled_by(@count(node), position => scope_of(scope, node, position))
+  var position = 0
+  @update(edit node, (edit child) => {
+    descent = descents.get(position) else panic("a path's update reached more children than each")
+    if descent is :enter(child_scope) {
+      @rewrite_in_scope_in_place(edit child, child_scope, scope_of, rule)
+    }
+
+    position += 1
+  })
+
+  node = rule(node, scope) else return
 }
