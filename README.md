@@ -6,7 +6,7 @@ You write small functions that take one layer of your own type apart and rebuild
 
 ```stet
 // A path's methods come from these traits, so import the ones that you use by name.
-import me/optics { Descent, Lens, Traversal, lens, prism }
+import me/optics { Descent, Lens, TooManyRewrites, Traversal, lens, prism }
 
 type Loot = gold(Int) | key
 data Chest { label: Text, loot: List<Loot> }
@@ -76,6 +76,7 @@ Three steps are lawful only with care. A write through `filter` has to leave its
 | `each_node(root, visit)` | Given a path from a node to its children, visits a whole tree, from the top down |
 | `rewrite(root, rule)` | Given the same, returns the tree with a rule applied once to each node, from the bottom up |
 | `each_node_in_scope(root, scope, scope_of, visit)`, `rewrite_in_scope(root, scope, scope_of, rule)` | Do the same as those two, and give each node a scope |
+| `rewrite_until_done(root, limit, rule)` | Rewrites until the rule has no replacement for any node |
 
 A closure may fail, which stops the walk and passes the failure on. `modify` and the rewrites then change nothing, but `update` may keep some of its edits.
 
@@ -124,6 +125,22 @@ fn three_for_x(term: Term, is_bound: Bool) -> Term? { if term == x and not is_bo
 
 expect children.rewrite_in_scope(:let("x", x, x), false, binds_x, three_for_x) == :let("x", :number(3), x)
 ```
+
+**Until done.** `rewrite_until_done` finishes a node's children first, in order, and then tries the rule on the node. It treats a replacement in the same way, children first. The limit is 0 or more, and counts the replacements in the whole tree, even those equal to what they replace. Using exactly the limit succeeds, and one more fails with `TooManyRewrites`.
+
+```stet
+fn regrouped(term: Term) -> Term? { if term is :add(:add(a, b), c) { :add(a, :add(b, c)) } else { none } }
+
+test "sums are grouped to the right" {
+  sum = Term.add(:add(:add(x, x), x), x)
+  expect children.rewrite_until_done(sum, 3, regrouped) == :add(x, :add(x, :add(x, x)))
+  expect children.rewrite_until_done(sum, 2, regrouped) fails TooManyRewrites { limit: 2 }
+}
+```
+
+A rule's own failure is passed on as it is. If your rule calls `rewrite_until_done` itself, catch that call's `TooManyRewrites` inside the rule, since Stet refuses a `catch` that couldn't tell the two apart.
+
+A rule that goes round in circles at one node reaches the limit without using up the stack. But **a tree that grows too deep for the stack panics,** and may do so before it reaches the limit.
 
 ## A path that never copies
 

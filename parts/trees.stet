@@ -133,3 +133,39 @@ fn Traversal.rewrite_in_scope_in_place<Self: Traversal<Node> of Node, Node: Owne
 
   node = rule(node, scope) else return
 }
+
+// The failure of a `rewrite_until_done` whose rule gave more replacements than the limit.
+pub data TooManyRewrites { limit: Int }
+
+// Returns the tree once the rule has no replacement for any node. A node's children are finished
+// first, in order, and then the rule is tried on it. A replacement is treated in the same way. The
+// limit counts the replacements in the whole tree, even those equal to what they replace.
+pub fn Traversal.rewrite_until_done<Self: Traversal<Node> of Node, Node: Owned + Copy, E>(
+  self,
+  take root: Node,
+  limit: Int,
+  rule: fn(Node) -> Node? fails E,
+) -> Node fails E | TooManyRewrites {
+  require limit >= 0
+
+  var changed = root, used = 0
+  @finish_in_place(edit changed, edit used, limit, rule)
+  changed
+}
+
+fn Traversal.finish_in_place<Self: Traversal<Node> of Node, Node: Owned + Copy, E>(
+  self,
+  edit node: Node,
+  edit used: Int,
+  limit: Int,
+  rule: fn(Node) -> Node? fails E,
+) fails E | TooManyRewrites {
+  // This is a loop so that a rule that goes round in circles doesn't use up the stack.
+  loop {
+    @update(edit node, (edit child) => @finish_in_place(edit child, edit used, limit, rule))
+    replacement = rule(node) else return
+    if used >= limit { fail TooManyRewrites { limit } }
+    used += 1
+    node = replacement
+  }
+}
