@@ -1,0 +1,95 @@
+// The passes over a whole tree handle 10,000 levels, in time that follows the nodes that they
+// reach. test/deep_trees.sh builds and runs this, since the limit is for an optimized program.
+import optics { Descent, TooManyRewrites, Traversal, identity }
+import ./terms { Children, Term, chain_of_sums, variable }
+
+const time_limit = 1s
+
+// Says if a pass gave the right answer quickly.
+fn is_quick(pass: Str, is_right: fn() -> Bool) -> Bool {
+  start = Clock.monotonic()
+  if not is_right() { panic("a pass gave a wrong answer") }
+  elapsed = Clock.monotonic() - start
+  Log.line("{pass} took {elapsed}")
+  elapsed < time_limit
+}
+
+fn deeper(depth: Int, _parent: Term, _position: Int) -> Descent<Int> { :enter(depth + 1) }
+
+fn visited_depth(term: Term) -> Int {
+  var deepest = 0
+  Children {}.each_node_in_scope(term, 0, deeper, (_, depth) => deepest = max(deepest, depth))
+  deepest
+}
+
+fn rewritten_depth(term: Term) -> Int {
+  var deepest = 0
+  _ = Children {}.rewrite_in_scope(term, 0, deeper, (node, depth) => {
+    deepest = max(deepest, depth)
+    if node is :variable(_) { :number(depth) } else { none }
+  })
+
+  deepest
+}
+
+fn summed(term: Term) -> Term? {
+  if term is :add(:number(left), :number(right)) { return :number(left + right) }
+  if term is :variable("x") { :number(1) } else { none }
+}
+
+fn total(term: Term, limit: Int) -> Term? {
+  some(Children {}.rewrite_until_done(term, limit, summed)) catch TooManyRewrites { none }
+}
+
+// The term has this many variables, all x, and its deepest node is 10,000 levels down.
+fn passes_are_quick(term: Term, variables: Int) -> Bool {
+  Log.line("with {variables} variables")
+  names = Children {}.anywhere(variable)
+  verdicts = [
+    is_quick("reading", () => names.targets(term).size == variables),
+    is_quick(
+      "writing",
+      () => names.targets(names.set(term, "y")).count(name => name == "y") == variables,
+    ),
+    is_quick("a visit in scope", () => visited_depth(term) == 10_000),
+    is_quick("a rewrite in scope", () => rewritten_depth(term) == 10_000),
+    is_quick("rewriting until done", () => total(term, 2 * variables - 1) == :number(variables)),
+    is_quick("reaching the limit", () => total(term, 2 * variables - 2) is none),
+  ]
+
+  not verdicts.has(false)
+}
+
+fn skip_all(_scope: List<Int>, _parent: Term, _position: Int) -> Descent<List<Int>> { :skip }
+
+// These only reach the root, so neither the tree's size nor the scope's should matter.
+fn stops_at_the_root(take term: Term) -> Bool {
+  scope = List.filled(1_000_000, 0)
+  root = Children {}.anywhere(identity<Term>())
+  var current = term, reached = 0
+  for _ in 0..10_000 {
+    reached += root.count(current)
+    root.update(edit current, (edit _) => reached += 1)
+    Children {}.each_node_in_scope(current, scope, skip_all, (_, _) => reached += 1)
+    current = Children {}.rewrite_in_scope(current, scope, skip_all, (_, _) => {
+      reached += 1
+      none
+    })
+  }
+
+  reached == 40_000
+}
+
+fn main() -> u8 {
+  // If a pass copied or searched the subtree at each level, this one would take minutes.
+  var bushy = chain_of_sums(20)
+  for _ in 20..10_000 { bushy = :add(bushy, chain_of_sums(20)) }
+
+  verdicts = [
+    passes_are_quick(chain_of_sums(10_000), 10_001),
+    passes_are_quick(bushy, 9981 * 21),
+    is_quick("stopping at the root", () => stops_at_the_root(bushy)),
+  ]
+
+  if verdicts.has(false) { 1 } else { 0 }
+}
