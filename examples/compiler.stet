@@ -1,7 +1,13 @@
-// A compiler pass that finds a term's variables, substitutes one, and folds the constants.
-import optics { Prism, Traversal, prism, traversal }
+// Compiler passes that find a term's variables, substitute one, fold the constants, and multiply
+// out the products.
+import optics { Descent, Prism, Traversal, prism, traversal }
 
-type Term = number(Int) | variable(Text) | add(Term, Term) | multiply(Term, Term)
+type Term =
+  | number(Int)
+  | variable(Text)
+  | add(Term, Term)
+  | multiply(Term, Term)
+  | let(name: Text, value: Term, body: Term)
 
 Term is Shown {
   fn text(self) -> Text {
@@ -10,6 +16,7 @@ Term is Shown {
       :variable(name) => name
       :add(left, right) => "({left} + {right})"
       :multiply(left, right) => "({left} * {right})"
+      :let(name, value, body) => "(let {name} = {value} in {body})"
     }
   }
 }
@@ -18,6 +25,7 @@ fn operands_of(term: Term) -> List<Term> {
   match term {
     :number(_) | :variable(_) => []
     :add(left, right) | :multiply(left, right) => [left, right]
+    :let(_, value, body) => [value, body]
   }
 }
 
@@ -26,6 +34,7 @@ fn with_operands(term: Term, parts: List<Term>) -> Term {
     :number(_) | :variable(_) => term
     :add(_, _) => :add(parts[0], parts[1])
     :multiply(_, _) => :multiply(parts[0], parts[1])
+    :let(name, _, _) => :let(name, parts[0], parts[1])
   }
 }
 
@@ -37,15 +46,23 @@ fn named(take name: Text) -> Term { :variable(name) }
 
 const operands = traversal(operands_of, with_operands)
 const variable = prism(name_in, named)
+const every_variable = operands.anywhere(variable)
 
-fn variables(term: Term) -> List<Text> {
-  var names = List<Text>()
-  operands.each_node(term, node => variable.each(node, name => _ = names.push_unique(name)))
-  names
+fn variables(term: Term) -> List<Text> { Set.of(every_variable.targets(term)).keys() }
+
+// A let binds its name in its body, and not in its value.
+fn bound_in(bound: Set<Text>, parent: Term, position: Int) -> Descent<Set<Text>> {
+  var names = bound
+  if parent is :let(name, _, _) and position == 1 { names.add(name) }
+  :enter(names)
 }
 
-fn substituted(term: Term, name: Str, value: Term) -> Term {
-  operands.rewrite(term, node => if variable.first(node) == name { value } else { none })
+// Replaces a variable wherever no let binds it. The value is a number, since a let could capture a
+// term's variables.
+fn substituted(term: Term, name: Str, value: Int) -> Term {
+  operands.rewrite_in_scope(term, Set<Text>(), bound_in, (node, bound) => {
+    if variable.first(node) == name and not bound.has(name) { :number(value) } else { none }
+  })
 }
 
 // Arithmetic that would overflow is left for run time.
@@ -58,17 +75,32 @@ fn folded(term: Term) -> Term? {
   }
 }
 
+fn multiplied_out(term: Term) -> Term? {
+  match term {
+    :multiply(:add(p, q), r) => :add(:multiply(p, r), :multiply(q, r))
+    :multiply(p, :add(q, r)) => :add(:multiply(p, q), :multiply(p, r))
+    else => none
+  }
+}
+
 fn main() {
   x = variable.build("x")
   y = variable.build("y")
   term = Term.add(:multiply(x, :add(y, :number(-2))), :multiply(y, :number(4)))
   Console.print("{term} uses {variables(term).join(" and ")}")
 
-  known = substituted(term, "y", :number(3))
+  known = substituted(term, "y", 3)
   Console.print("With y = 3, it's {known}")
   Console.print("That folds to {operands.rewrite(known, folded)}")
 
-  if operands.check_traversal([term, x], [y, :number(1)]) is some(fault) {
+  shadowing = Term.add(:let("x", :add(x, :number(1)), :multiply(x, y)), x)
+  Console.print("With x = 3, {shadowing} is {substituted(shadowing, "x", 3)}")
+
+  product = Term.multiply(:add(x, :number(1)), :add(y, :number(2)))
+  expanded = operands.rewrite_until_done(product, 100, multiplied_out)
+  Console.print("{product} multiplies out to {expanded}")
+
+  if operands.check_traversal([term, shadowing, x], [y, :number(1)]) is some(fault) {
     Console.print("{fault}")
   }
 }
