@@ -160,6 +160,8 @@ Contents is Traversal<Chest>, Lens<Chest> {
 expect Contents {}.at(0).first(Chest { label: "tin", loot: [:key] }) == :key
 ```
 
+On such a path to children, `anywhere` and the walks with a scope take time in proportion to the nodes that they reach, apart from your own functions. As with any update, a tree that you go on holding is copied once.
+
 In a built program, the ready-made steps don't copy what they pass through. The exception is `frozen`, whose update copies a value that's shared, even if it changes nothing, or wherever `Frozen.into_owned` would. So a `rewrite` through `frozen` doesn't keep shared subtrees shared, even where the rule changes nothing. That can take exponential time and memory: a tree of 20 levels that shares both children at each grows to two million nodes, which take 85 MB even if they hold nothing else.
 
 Say `Lens` only if there's always exactly one target, since `get` panics if it finds none. A `Prism` also needs a `build`.
@@ -213,14 +215,18 @@ The proofs are in proved.stet and proofs/. They hold for the calls that return, 
 
 Those last two take the checker's own way of making a write as given. That it hands each target its own part is only tested.
 
+**Rewriting until done, on one of your traversals**
+- If it gives you a tree, your rule has no replacement for that tree's root. That's for a rule that doesn't fail or keep state. The nodes below the root are only tested.
+
 ## What's only tested
 
 - A path type of your own, joins of more than two of your paths, most joins with a ready-made step, and the other ready-made steps and their calls. A Map's order is only tested too.
 - That `plus` and `filter` are lawful under the conditions above.
-- `each`, `update`, closures that keep state or fail, and the tree walks. So it's only tested that a joined traversal stays lawful when you give each target its own value through `update`.
+- `each`, `update`, closures that keep state or fail, and the rest of the tree walks. So it's only tested that a joined traversal stays lawful when you give each target its own value through `update`.
+- That `anywhere` touches only its targets and is lawful under its condition, that a scope comes only from the nodes above, that a skipped child isn't shown or changed, and that `rewrite_until_done` keeps its order and its limit and leaves no node to replace. Each is compared with a plain recursion on generated trees.
 - That an update leaves the value that you still hold as it was, even through `frozen`. That rests on how Stet copies values.
 - That the ready-made steps don't copy.
 - The rest of what `check_traversal` catches, such as a repeat whose positions depend on the values, its reports that `update` and `each` disagree, that it never accuses a lawful path, and all three checkers on any other path. Their verdicts are compared with the laws on about 85,000 small lenses, prisms and traversals. They also have to find one planted fault, wherever it lies among the samples.
-- How long a check takes.
+- How long a check or a tree walk takes.
 
-`get` checks at run time that a Lens type of your own has a target, and panics if it has none. The tree walks are recursive, so a tree that's too deep for the stack panics. They're tested to 10,000 levels, on a path that never copies.
+`get` checks at run time that a Lens type of your own has a target, and panics if it has none. The tree walks and `anywhere` are recursive, so a tree that's too deep for the stack panics. They're tested to 10,000 levels, on a path that never copies. `rewrite_in_scope` also panics if an unlawful path's `update` reaches more children than its `each` showed.

@@ -10,6 +10,7 @@ part proofs/modify
 part proofs/joined_traversals
 part proofs/checkers
 part proofs/check_traversal
+part proofs/trees
 
 // A claim about lawful paths needs a whole that's larger than its part. From Int to Int, no lawful
 // traversal could have two targets, and no lawful prism could miss.

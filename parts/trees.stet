@@ -147,6 +147,7 @@ pub fn Traversal.rewrite_until_done<Self: Traversal<Node> of Node, Node: Owned +
   rule: fn(Node) -> Node? fails E,
 ) -> Node fails E | TooManyRewrites {
   require limit >= 0
+  claim if succeeds { rule(result) is none }
 
   var changed = root, used = 0
   @finish_in_place(edit changed, edit used, limit, rule)
@@ -160,6 +161,8 @@ fn Traversal.finish_in_place<Self: Traversal<Node> of Node, Node: Owned + Copy, 
   limit: Int,
   rule: fn(Node) -> Node? fails E,
 ) fails E | TooManyRewrites {
+  claim if succeeds { rule(node) is none }
+
   // This is a loop so that a rule that goes round in circles doesn't use up the stack.
   loop {
     @update(edit node, (edit child) => @finish_in_place(edit child, edit used, limit, rule))
