@@ -6,7 +6,7 @@ You write small functions that take one layer of your own type apart and rebuild
 
 ```stet
 // A path's methods come from these traits, so import the ones that you use by name.
-import me/optics { Descent, Lens, TooManyRewrites, Traversal, lens, prism }
+import me/optics { Descent, Lens, TooManyRewrites, Traversal, lens, prism, traversal }
 
 type Loot = gold(Int) | key
 data Chest { label: Text, loot: List<Loot> }
