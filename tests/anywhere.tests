@@ -1,7 +1,8 @@
 import optics { Traversal, identity, prism, traversal }
 import ./game { Refused }
 import ./terms {
-  Children, Term, a, b, c, chain_of_sums, children, children_of, d, variable, with_children, x, y,
+  Children, Term, a, b, c, chain_of_sums, children, children_of, d, terms_with, variable,
+  with_children, x, y,
 }
 
 const names = children.anywhere(variable)
@@ -107,11 +108,43 @@ test "anywhere is lawful if no write makes a target above it" (
   expect Children {}.anywhere(factors).check_traversal([term], [first, second]) is none
 }
 
-fn is_x_or_sum_with_y(term: Term) -> Bool { term is :variable(_) | :add(_, :variable("y")) }
+// The positions of the children that a path reaches, in each kind of node.
+data Reach { add: List<Int>, multiply: List<Int>, let: List<Int> }
+
+fn Reach.positions(self, term: Term) -> List<Int> {
+  match term {
+    :number(_) | :variable(_) => []
+    :add(_, _) => @add
+    :multiply(_, _) => @multiply
+    :let(_, _, _) => @let
+  }
+}
+
+fn reached_in(term: Term, reach: Reach) -> List<Term> {
+  reach.positions(term).map(at => children_of(term)[at])
+}
+
+fn with_reached(term: Term, parts: List<Term>, reach: Reach) -> Term {
+  var all = children_of(term)
+  for index, at in reach.positions(term) { all[at] = parts[index] }
+  with_children(term, all)
+}
+
+const choices: List<List<Int>> = [[], [0], [1], [1, 0]]
+
+test "so is every small path that goes by a node's case, even if what's written matches it" {
+  reach = Reach { add: each(choices), multiply: each(choices), let: each(choices) }
+  inner = traversal(reached_in(_, reach), with_reached(_, _, reach))
+  parts: List<Term> = [x, :add(x, y), :multiply(binding, y)]
+  expect Children {}.anywhere(inner).check_traversal(terms_with(3), parts) is none
+}
+
+fn is_variable_or_sum_with_y(term: Term) -> Bool { term is :variable(_) | :add(_, :variable("y")) }
 
 test "the checker reports a write that makes a target above it" {
-  // This reaches a variable's name, or both names in a sum that ends with y.
-  inner = identity<Term>().filter(is_x_or_sum_with_y).then(variable.plus(children.then(variable)))
+  // This reaches a variable's name, or those of the operands of a sum that ends with y.
+  inner =
+    identity<Term>().filter(is_variable_or_sum_with_y).then(variable.plus(children.then(variable)))
   term = Term.add(:multiply(a, b), x)
   expect children.anywhere(inner).check_traversal([term], ["p"]) is none
   expect children.anywhere(inner).check_traversal([term], ["y"])?.law == :read_back

@@ -38,6 +38,21 @@ pub fn chain_of_sums(sums: Int) -> Term {
   term
 }
 
+// Returns every term with this many operators, whose leaves are all `a`.
+pub fn terms_with(operators: Int) -> List<Term> {
+  if operators == 0 { return [a] }
+  var found = List<Term>()
+  for on_left in 0..operators {
+    for left in terms_with(on_left) {
+      for right in terms_with(operators - 1 - on_left) {
+        found.extend([:add(left, right), :multiply(left, right), :let("a", left, right)])
+      }
+    }
+  }
+
+  found
+}
+
 pub fn children_of(term: Term) -> List<Term> {
   match term {
     :number(_) | :variable(_) => []

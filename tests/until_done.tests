@@ -1,6 +1,6 @@
 import optics { TooManyRewrites, Traversal }
 import ./terms {
-  Children, Term, a, b, c, chain_of_sums, children, children_of, d, with_children, x, y,
+  Children, Term, a, b, c, chain_of_sums, children, children_of, d, terms_with, with_children, x, y,
 }
 
 fn multiplied_out(term: Term) -> Term? {
@@ -116,20 +116,6 @@ test "it agrees with a plain recursion, and leaves nothing to replace" (
 ) {
   expect_plain_finish(children, term, rules, limit)
   expect_plain_finish(Children {}, term, rules, limit)
-}
-
-fn terms_with(operators: Int) -> List<Term> {
-  if operators == 0 { return [a] }
-  var found = List<Term>()
-  for on_left in 0..operators {
-    for left in terms_with(on_left) {
-      for right in terms_with(operators - 1 - on_left) {
-        found.extend([:add(left, right), :multiply(left, right), :let("a", left, right)])
-      }
-    }
-  }
-
-  found
 }
 
 test "so it does on every term with three operators, at every small limit" {
