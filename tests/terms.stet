@@ -43,6 +43,7 @@ pub fn terms_with(operators: Int) -> List<Term> {
   if operators == 0 { return [a] }
   var found = List<Term>()
   for on_left in 0..operators {
+    // allow(may-not-terminate): each call has fewer operators, and the tests only ask for a few.
     for left in terms_with(on_left) {
       for right in terms_with(operators - 1 - on_left) {
         found.extend([:add(left, right), :multiply(left, right), :let("a", left, right)])
