@@ -1,7 +1,7 @@
 # Notes
 
 ## Open questions
-None.
+- **From the top down, should a node be tried again once its children have changed?** The ticket's walk never goes back to a parent, so adding up `(1 + 2) + 3` would give `3 + 3`, which breaks rule 8. The ticket doesn't name that rule, so it stands: a second walk finishes the tree, and gives `6` with the limit 2, or fails with the limit 1. Wherever the ticket's walk fails or leaves nothing to replace, the answer is the ticket's. If you want the single walk, rule 8 needs an exception, or that walk a call of its own.
 
 ## Rules that must always hold
 1. Through a lawful lens I read back what I wrote, writing back what I read changes nothing, and the later of two writes wins.
@@ -11,9 +11,11 @@ None.
 5. An update gives me a new value, and the one that I still hold stays as it was.
 6. If my samples break a law, by my own equality, in one of the writes that the checker tries (see "Other rules"), it tells me. Every counterexample is real, so it never accuses a lawful path. That's so long as my equality finds each value the same as itself.
 7. If every write that gives two of my sample parts to two particular targets fails to read back, or every one fails to be undone by restoring the targets, the checker tells me, in whichever order I list my samples.
-8. If `rewrite_until_done` gives me a tree, my rule has no replacement for any node in it. That's for a lawful path to children, and a rule that goes only by the node.
+8. If `rewrite_until_done` gives me a tree, in either order, my rule has no replacement for any node in it. That's for a lawful path to children, and a rule that goes only by the node.
 9. `anywhere` touches only its targets. It's lawful if both of its paths are, and no write gives the second path a target in a node above the one written.
 10. A node's scope comes only from the nodes above it, never from a sibling's scope. Nothing in a skipped child is shown to me as a node, or changed.
+11. From the top down, my rule is shown a node before any of that node's children. A child that it drops then is never shown to it as a node.
+12. In either order, a tree that I get from `rewrite_until_done` took no more replacements than my limit.
 
 ## Other rules
 - Writing a new key through `entry` adds it at the end of the Map, and removing one keeps the others in order.
@@ -21,6 +23,7 @@ None.
 - `rewrite` and `rewrite_in_scope` don't rewrite a replacement again.
 - `rewrite_in_scope` asks for all of a node's children's scopes before it rewrites any of them, so a failure there comes before one of the rule's under that node. `each_node_in_scope` asks for a child's scope when it gets to that child.
 - `rewrite_in_scope` panics if an unlawful path's `update` reaches more children than its `each` showed, since those have no scope.
+- From the top down, the first walk covers the whole tree before any parent is tried again, so a failure in that walk comes before one in the second.
 - A negative limit for `rewrite_until_done` is the caller's mistake, and panics.
 - A printed counterexample quotes and escapes its texts.
 - A sample that isn't equal to itself, such as NaN under `==`, is reported as breaking a law, even for a lawful path.
