@@ -38,14 +38,14 @@ pub fn chain_of_sums(sums: Int) -> Term {
   term
 }
 
-// Returns every term with this many operators, whose leaves are all `a`.
-pub fn terms_with(operators: Int) -> List<Term> {
-  if operators == 0 { return [a] }
+// Returns every term with this many operators, and any mix of these leaves.
+pub fn terms_with(operators: Int, leaves: List<Term> = [a]) -> List<Term> {
+  if operators == 0 { return copy leaves }
   var found = List<Term>()
   for on_left in 0..operators {
     // allow(may-not-terminate): each call has fewer operators, and the tests only ask for a few.
-    for left in terms_with(on_left) {
-      for right in terms_with(operators - 1 - on_left) {
+    for left in terms_with(on_left, leaves) {
+      for right in terms_with(operators - 1 - on_left, leaves) {
         found.extend([:add(left, right), :multiply(left, right), :let("a", left, right)])
       }
     }
