@@ -216,7 +216,7 @@ The proofs are in proved.stet and proofs/. They hold for the calls that return, 
 Those last two take the checker's own way of making a write as given. That it hands each target its own part is only tested.
 
 **Rewriting until done, on one of your traversals**
-- If it gives you a tree, your rule has no replacement for that tree's root. That's for a rule that doesn't fail or keep state. The nodes below the root are only tested.
+- If it gives you a tree, in either order, your rule has no replacement for that tree's root. That's for a rule that doesn't fail or keep state. The nodes below the root are only tested.
 
 ## What's only tested
 

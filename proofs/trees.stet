@@ -10,9 +10,10 @@ pub fn rewritten_until_done(
   root: Row,
   limit: Int,
   rule: Rule,
+  order: optics.RewriteOrder,
 ) -> Row fails optics.TooManyRewrites {
   require limit >= 0
   claim if succeeds { rule.replacement_for(result) is none }
 
-  children.path().rewrite_until_done(root, limit, node => rule.replacement_for(node))
+  children.path().rewrite_until_done(root, limit, node => rule.replacement_for(node), order)
 }
