@@ -1,6 +1,6 @@
 // The passes over a whole tree handle 10,000 levels, in time that follows the nodes that they
 // reach. test/deep_trees.sh builds and runs this, since the limit is for an optimized program.
-import optics { Descent, TooManyRewrites, Traversal, identity }
+import optics { Descent, RewriteOrder, TooManyRewrites, Traversal, identity }
 import ./terms { Children, Term, chain_of_sums, variable }
 
 const time_limit = 1s
@@ -37,8 +37,22 @@ fn summed(term: Term) -> Term? {
   if term is :variable("x") { :number(1) } else { none }
 }
 
-fn total(term: Term, limit: Int) -> Term? {
-  some(Children {}.rewrite_until_done(term, limit, summed)) catch TooManyRewrites { none }
+fn total(term: Term, limit: Int, order: RewriteOrder = :children_first) -> Term? {
+  some(Children {}.rewrite_until_done(term, limit, summed, order)) catch TooManyRewrites { none }
+}
+
+fn one_for_x(term: Term) -> Term? {
+  if term is :variable("x") { :number(1) } else { none }
+}
+
+fn ones_from_the_top(term: Term, limit: Int) -> Int? {
+  done = Children {}.rewrite_until_done(term, limit, one_for_x, :top_down) catch TooManyRewrites {
+    return none
+  }
+
+  var ones = 0
+  Children {}.each_node(done, node => if node is :number(1) { ones += 1 })
+  ones
 }
 
 // The term has this many variables, all x, and its deepest node is 10,000 levels down.
@@ -55,6 +69,14 @@ fn passes_are_quick(term: Term, variables: Int) -> Bool {
     is_quick("a rewrite in scope", () => rewritten_depth(term) == 10_000),
     is_quick("rewriting until done", () => total(term, 2 * variables - 1) == :number(variables)),
     is_quick("reaching the limit", () => total(term, 2 * variables - 2) is none),
+    is_quick("from the top down", () => ones_from_the_top(term, variables) == variables),
+    is_quick("its limit", () => ones_from_the_top(term, variables - 1) is none),
+
+    // Each sum can only be added up after the one below it.
+    is_quick(
+      "going back to parents",
+      () => total(term, 2 * variables - 1, :top_down) == :number(variables),
+    ),
   ]
 
   not verdicts.has(false)
