@@ -76,7 +76,7 @@ Three steps are lawful only with care. A write through `filter` has to leave its
 | `each_node(root, visit)` | Given a path from a node to its children, visits a whole tree, from the top down |
 | `rewrite(root, rule)` | Given the same, returns the tree with a rule applied once to each node, from the bottom up |
 | `each_node_in_scope(root, scope, scope_of, visit)`, `rewrite_in_scope(root, scope, scope_of, rule)` | Do the same as those two, and give each node a scope |
-| `rewrite_until_done(root, limit, rule)` | Rewrites until the rule has no replacement for any node |
+| `rewrite_until_done(root, limit, rule, order)` | Rewrites until the rule has no replacement for any node. The order is `:children_first` if you leave it out, or `:top_down` |
 
 A closure may fail, which stops the walk and passes the failure on. `modify` and the rewrites then change nothing, but `update` may keep some of its edits.
 
@@ -126,7 +126,7 @@ fn three_for_x(term: Term, is_bound: Bool) -> Term? { if term == x and not is_bo
 expect children.rewrite_in_scope(:let("x", x, x), false, binds_x, three_for_x) == :let("x", :number(3), x)
 ```
 
-**Until done.** `rewrite_until_done` finishes a node's children first, in order, and then tries the rule on the node. It treats a replacement in the same way, children first. The limit is 0 or more, and counts the replacements in the whole tree, even those equal to what they replace. Using exactly the limit succeeds, and one more fails with `TooManyRewrites`.
+**Until done.** By default, `rewrite_until_done` finishes a node's children first, in order, and then tries the rule on the node. It treats a replacement in the same way, children first. The limit is 0 or more, and counts the replacements in the whole tree, even those equal to what they replace. Using exactly the limit succeeds, and one more fails with `TooManyRewrites`.
 
 ```stet
 fn regrouped(term: Term) -> Term? { if term is :add(:add(a, b), c) { :add(a, :add(b, c)) } else { none } }
@@ -138,7 +138,27 @@ test "sums are grouped to the right" {
 }
 ```
 
-A rule's own failure is passed on as it is. If your rule calls `rewrite_until_done` itself, catch that call's `TooManyRewrites` inside the rule, since Stet refuses a `catch` that couldn't tell the two apart.
+**From the top down.** With `order: :top_down`, the rule is tried on a node before its children, and on each replacement straight away, until it has none. Then the children of the node that's now there are treated in the same way, first to last. So a macro sees its arguments as they were written, and a child that your rule drops then is never shown to it. The limit counts in the same way.
+
+```stet
+fn simplified(term: Term) -> Term? {
+  match term {
+    :let(_, _, :number(body)) => :number(body)  // Nothing uses this let's value.
+    :add(:number(a), :number(b)) => :number(a + b)
+    else => none
+  }
+}
+
+test "from the top down, the limit isn't spent on what's dropped" {
+  unused = Term.let("x", :add(:number(1), :number(2)), :number(7))
+  expect children.rewrite_until_done(unused, 1, simplified, order: :top_down) == :number(7)
+  expect children.rewrite_until_done(unused, 1, simplified) fails TooManyRewrites { limit: 1 }
+}
+```
+
+That walk can leave a parent with a replacement, as `(1 + 2) + 3` leaves `3 + 3`. So if it replaced anything, a second walk finishes the tree, within the same limit, and here gives `6`. That one goes from the top down too, but tries each node again after its children, and treats a replacement as before. **Your rule may be shown the same node several times,** even if it replaces nothing. If it can only drop a child once another child has changed, as in `(0 + 0) * big`, it will already have been through `big`.
+
+In either order, a rule's own failure is passed on as it is. If your rule calls `rewrite_until_done` itself, catch that call's `TooManyRewrites` inside the rule, since Stet refuses a `catch` that couldn't tell the two apart.
 
 A rule that goes round in circles at one node reaches the limit without using up the stack. But **a tree that grows too deep for the stack panics,** and may do so before it reaches the limit.
 
@@ -223,7 +243,7 @@ Those last two take the checker's own way of making a write as given. That it ha
 - A path type of your own, joins of more than two of your paths, most joins with a ready-made step, and the other ready-made steps and their calls. A Map's order is only tested too.
 - That `plus` and `filter` are lawful under the conditions above.
 - `each`, `update`, closures that keep state or fail, and the rest of the tree walks. So it's only tested that a joined traversal stays lawful when you give each target its own value through `update`.
-- That `anywhere` touches only its targets and is lawful under its condition, that a scope comes only from the nodes above, that a skipped child isn't shown or changed, and that `rewrite_until_done` keeps its order and its limit and leaves no node to replace. Each is compared with a plain recursion on generated trees.
+- That `anywhere` touches only its targets and is lawful under its condition, that a scope comes only from the nodes above, that a skipped child isn't shown or changed, and that `rewrite_until_done`, in either order, keeps to that order and its limit, and leaves no node to replace. From the top down, that includes not showing a child that's been dropped. Each is compared with a plain recursion on generated trees.
 - That an update leaves the value that you still hold as it was, even through `frozen`. That rests on how Stet copies values.
 - That the ready-made steps don't copy.
 - The rest of what `check_traversal` catches, such as a repeat whose positions depend on the values, its reports that `update` and `each` disagree, that it never accuses a lawful path, and all three checkers on any other path. Their verdicts are compared with the laws on about 85,000 small lenses, prisms and traversals. They also have to find one planted fault, wherever it lies among the samples.
