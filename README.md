@@ -214,39 +214,50 @@ test "a setter that shouts isn't lawful, unless case doesn't matter" {
 
 ## What's proved
 
-The proofs are in proved.stet and proofs/. They hold for the calls that return, and for any functions that you give to `lens`, `prism` and `traversal`, with Int and two records standing in for your types. Where they cover `modify`, it's with any function that doesn't fail or keep state.
+The proofs are in proved.stet and proofs/. Here, **a function path** is one that you make with `lens`, `prism` or `traversal`, from any functions. The proofs don't cover a path type of your own.
 
-**Reading and writing**
+They're about calls that return, with Int and two records standing in for your types. They cover any function that you give to `modify`, or as a rule, unless it fails or keeps state.
+
+**One function path**
 - `get`, `first`, `targets`, `count` and `build` give just what your functions say.
 - `set` and `modify` change each part that your functions found, and give back what your functions rebuild from those. A value with no target is left alone, even if the functions are unlawful.
-- Through `items`, `at`, `values`, `key` and `items().filter(…)`, they change the targets and no other item or key's value, and so does `set` through `entry`. Through `plus` of two of your traversals, they write the first and then the second.
 
-**Joining two of those paths, of any kinds**
+**Two function paths, of any kinds, joined by `then`**
 - `targets`, `set` and `modify` reach the inner path's targets in each of the outer one's, and nothing else.
-- If both are lawful by `==`, then under `set` and `modify` you read back what you wrote, writing back what you read changes nothing, and a later `set` wins. A value with no target is left alone.
+- If both are lawful by `==`, so is the joined path: you read back what `set` or `modify` wrote, writing back what you read changes nothing, and a later `set` wins. A value with no target is left alone.
 - If matching and building undo each other in two prisms, they do in the joined prism too.
 
-**The checkers, on one of those paths**
-- If `check_lens` or `check_prism` passes, the three laws of reading and writing hold for every sample whole and pair of sample parts, by your equality. If `check_prism` passes by `==`, matching and building undo each other on the samples too.
-- A counterexample from either is real: it starts from your samples, its steps give the mismatch that it shows, and your equality tells the two sides apart. So neither accuses a lawful path. That's for any equality that finds each value the same as itself.
-- `check_traversal` by `==` catches a traversal, or a `plus` of two, that reaches one target twice, if a sample part differs from that target's value. That's for a repeat that's at the same two positions in every whole with as many targets as your sample.
-- `check_traversal` catches a traversal, or a `plus` of two, if every write that gives two of your parts to two particular targets fails to read back or to be undone. That's by any equality, and in any order of your samples.
-- If `check_traversal` reports a bad write through a traversal, that's real: it starts from a sample whole, each target gets a sample part or its old value, the writes give the mismatch that it shows, and your equality tells the two sides apart.
+**Some ready-made steps**
+- Through `items`, `at`, `values`, `key` or `items().filter(…)`, `set` and `modify` change the targets, and no other item or value. So does `set` through `entry`. That's proved for a step straight after `identity`. After a path of yours, as in `contents.items()`, it's only tested.
+- Through `plus` of two paths made by `traversal`, they write the first and then the second.
 
-Those last two take the checker's own way of making a write as given. That it hands each target its own part is only tested.
+**`check_lens` and `check_prism`, on one function path**
+- If either passes, then for all your samples and by your equality, you read back what you wrote, writing back what you read changes nothing, and the later of two writes wins.
+- If `check_prism` passes by `==`, matching and building undo each other on your samples.
+- A counterexample is real: it starts from your samples, its steps give the mismatch that it shows, and your equality tells the two sides apart. So neither accuses a lawful path. Your equality has to find each value the same as itself.
 
-**Rewriting until done, on one of your traversals**
-- If it gives you a tree, in either order, your rule has no replacement for that tree's root. That's for a rule that doesn't fail or keep state. The nodes below the root are only tested.
+**`check_traversal`, on one path made by `traversal`**
+- By `==`, it catches a path that reaches one target twice, if a sample part differs from that target's value. The repeat has to be at the same two positions in every whole with as many targets as your sample.
+- Pick two targets, and a sample part for each. If every write that gives them those parts fails to read back or to be undone, it catches that, by any equality and in any order of your samples.
+- A bad write that it reports is real, in the same sense as above. Each target in that write gets a sample part or its old value.
+
+The first two also hold for `plus` of two such paths. The last two assume that the checker's writes hand each target its own part, which is only tested.
+
+**`rewrite_until_done`, on one path made by `traversal`**
+- If it gives you a tree, in either order, your rule has no replacement for that tree's root. Nothing else about it is proved, not even that you get a tree, or the right one.
 
 ## What's only tested
 
-- A path type of your own, joins of more than two of your paths, most joins with a ready-made step, and the other ready-made steps and their calls. A Map's order is only tested too.
-- That `plus` and `filter` are lawful under the conditions above.
-- `each`, `update`, closures that keep state or fail, and the rest of the tree walks. So it's only tested that a joined traversal stays lawful when you give each target its own value through `update`.
-- That `anywhere` touches only its targets and is lawful under its condition, that a scope comes only from the nodes above, that a skipped child isn't shown or changed, and that `rewrite_until_done`, in either order, keeps to that order and its limit, and leaves no node to replace. From the top down, that includes not showing a child that's been dropped. Each is compared with a plain recursion on generated trees.
+- A path type of your own, which includes your paths that never copy.
+- Joins of more than two function paths, and most joins with a ready-made step.
+- The rest of what the ready-made steps do, such as keeping a Map's order and not copying. That `plus` and `filter` are lawful under their conditions is only tested too.
+- `each`, `update`, and closures that fail or keep state. So it's only tested that a joined traversal stays lawful when you give each target its own value through `update`.
+- The tree walks, apart from that one rule about the root. These are compared with plain recursions on generated trees:
+  - `anywhere` touches only its targets, and is lawful under its condition.
+  - A scope comes only from the nodes above, and a skipped child isn't shown or changed.
+  - `rewrite_until_done` keeps to its order and its limit, and leaves no node to replace. From the top down, it doesn't show a child that's been dropped.
 - That an update leaves the value that you still hold as it was, even through `frozen`. That rests on how Stet copies values.
-- That the ready-made steps don't copy.
-- The rest of what `check_traversal` catches, such as a repeat whose positions depend on the values, its reports that `update` and `each` disagree, that it never accuses a lawful path, and all three checkers on any other path. Their verdicts are compared with the laws on about 85,000 small lenses, prisms and traversals. They also have to find one planted fault, wherever it lies among the samples.
+- The rest of what the checkers do, and all that they do on any path that isn't named above. For `check_traversal`, that includes never accusing a lawful path, catching a repeat whose positions depend on the values, and reporting that `update` and `each` disagree. The checkers' verdicts are compared with the laws on about 85,000 small lenses, prisms and traversals. They also have to find one planted fault, wherever it lies among the samples.
 - How long a check or a tree walk takes.
 
 `get` checks at run time that a Lens type of your own has a target, and panics if it has none. The tree walks and `anywhere` are recursive, so a tree that's too deep for the stack panics. They're tested to 10,000 levels, on a path that never copies. `rewrite_in_scope` also panics if an unlawful path's `update` reaches more children than its `each` showed.
