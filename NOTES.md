@@ -1,7 +1,7 @@
 # Notes
 
 ## Open questions
-- **From the top down, should a node be tried again once its children have changed?** The ticket's walk never goes back to a parent, so adding up `(1 + 2) + 3` would give `3 + 3`, which breaks rule 8. The ticket doesn't name that rule, so it stands: a second walk finishes the tree, and gives `6` with the limit 2, or fails with the limit 1. Wherever the ticket's walk fails or leaves nothing to replace, the answer is the ticket's. If you want the single walk, rule 8 needs an exception, or that walk a call of its own.
+None.
 
 ## Rules that must always hold
 1. Through a lawful lens I read back what I wrote, writing back what I read changes nothing, and the later of two writes wins.
