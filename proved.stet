@@ -8,6 +8,7 @@ import ./optics {
 
 part proofs/modify
 part proofs/joined_traversals
+part proofs/joined_by_equality
 part proofs/checkers
 part proofs/check_traversal
 part proofs/trees
