@@ -7,7 +7,7 @@ None.
 1. Through a lawful lens I read back what I wrote, writing back what I read changes nothing, and the later of two writes wins.
 2. A prism that doesn't match leaves my value alone.
 3. A traversal touches only its targets.
-4. If I join lawful paths, I get a lawful path.
+4. If I join lawful paths, and neither tells apart two values that my equality calls the same, I get a lawful path.
 5. An update gives me a new value, and the one that I still hold stays as it was.
 6. If my samples break a law, by my own equality, in one of the writes that the checker tries (see "Other rules"), it tells me. Every counterexample is real, so it never accuses a lawful path. That's so long as my equality finds each value the same as itself.
 7. If every write that gives two of my sample parts to two particular targets fails to read back, or every one fails to be undone by restoring the targets, the checker tells me, in whichever order I list my samples.

@@ -63,6 +63,41 @@ A path is a Lens if all of its steps are, and a Prism if all of its steps are. E
 
 Three steps are lawful only with care. A write through `filter` has to leave its targets passing the test. The two sides of `plus` have to reach separate parts, and neither may change which targets the other has, as by writing a field that the other's filter tests. The second side finds its targets after the first has written. `anywhere` has its condition below.
 
+## When a join is lawful
+
+Joining lawful paths gives a lawful path, **if neither tells apart two values that your equality calls the same.** The package can't know what matters to you. For example, `==` ignores a Map's order, but `values` goes by it. So a lens that sorts a Map is lawful by `==`, and yet joining it to `values` can swap two players' scores:
+
+```stet
+type Scores = Map<Text, Int>
+data Game { scores: Scores }
+
+fn scores_of(game: Game) -> Scores { game.scores }
+
+fn with_best_first(_game: Game, take scores: Scores) -> Game {
+  Game { scores: Map.of_pairs(scores.into_list().sorted_by(pair => -pair.1)) }
+}
+
+test "a lens that sorts a Map can be joined to a key, but not to the values" {
+  board = lens(scores_of, with_best_first)
+  games = [Game { scores: Map.of_pairs([("ann", 5), ("bob", 1)]) }]
+  upset: Scores = Map.of_pairs([("ann", 5), ("bob", 9)])
+  expect board.check_lens(games, [upset]) is none
+  expect board.key("bob").check_traversal(games, [5, 9]) is none
+
+  // Writing [5, 9] reads back as [9, 5].
+  expect board.values().check_traversal(games, [5, 9])?.mismatch == :targets([5, 9], [9, 5])
+
+  in_order = board.check_lens(games, [upset], same_part: (a, b) => a == b and a.keys() == b.keys())
+  expect in_order?.law == :read_back
+}
+```
+
+Those are the two ways for a checker to find it: check the joined path, or check each step by an equality that compares all that the paths can see.
+
+It may be the first path that tells equal values apart. A lens that stores a Map as a List of its pairs does. Joined to `entry`, removing a key and writing it again gives a different List from just writing it, so the later write doesn't win.
+
+A test that two numbers are close isn't an equality in this sense, since the two paths' errors can add up.
+
 ## Using a path
 
 | Call | What it does |
@@ -218,13 +253,16 @@ The proofs are in proved.stet and proofs/. Here, **a function path** is one that
 
 They're about calls that return, with Int and two records standing in for your types. They cover any function that you give to `modify`, or as a rule, unless it fails or keeps state.
 
+Where a proof goes by `==`, those **don't stand for a type whose equal values can be told apart.** That's a Map or a Set, whose order `==` ignores, a float, since `0.0 == -0.0`, a type whose own `==` ignores something, and any type that holds one of those. The proofs of the steps into a Map are about each key's value, and not about the order.
+
 **One function path**
 - `get`, `first`, `targets`, `count` and `build` give just what your functions say.
 - `set` and `modify` change each part that your functions found, and give back what your functions rebuild from those. A value with no target is left alone, even if the functions are unlawful.
 
 **Two function paths, of any kinds, joined by `then`**
 - `targets`, `set` and `modify` reach the inner path's targets in each of the outer one's, and nothing else.
-- If both are lawful by `==`, so is the joined path: you read back what `set` or `modify` wrote, writing back what you read changes nothing, and a later `set` wins. A value with no target is left alone.
+- If both are lawful by `==`, and their wholes and parts have none of the types above, so is the joined path: you read back what `set` or `modify` wrote, writing back what you read changes nothing, and a later `set` wins. A value with no target is left alone.
+- For lenses and prisms, those laws also hold for `set` by any equality of yours, if both paths are lawful by it and neither tells apart two values that it calls the same. It has to be reflexive, symmetric and transitive.
 - If matching and building undo each other in two prisms, they do in the joined prism too.
 
 **Some ready-made steps**
@@ -250,6 +288,7 @@ The first two also hold for `plus` of two such paths. The last two assume that t
 
 - A path type of your own, which includes your paths that never copy.
 - Joins of more than two function paths, and most joins with a ready-made step.
+- That a join with a traversal in it is lawful by an equality that ignores something, such as `==` on a Map.
 - The rest of what the ready-made steps do, such as keeping a Map's order and not copying. That `plus` and `filter` are lawful under their conditions is only tested too.
 - `each`, `update`, and closures that fail or keep state. So it's only tested that a joined traversal stays lawful when you give each target its own value through `update`.
 - The tree walks, apart from that one rule about the root. These are compared with plain recursions on generated trees:

@@ -1,7 +1,8 @@
 // This file is only here for its proofs, and the package's users can't import it.
 //
 // A function that's given to a proof here may be any that a user could store. Int, Row and Grid
-// stand for the user's types, whose values the package can only pass along.
+// stand for the user's types, whose values the package can only pass along. Their equal values are
+// identical, so where a claim uses `==`, they don't stand for a type such as a Map.
 import ./optics {
   Counterexample, FunctionLens, FunctionPrism, FunctionTraversal, Lens, Prism, Traversal,
 }

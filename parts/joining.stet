@@ -7,7 +7,8 @@ pub type Then<Whole: Owned + Copy, Outer: Traversal<Whole>, Inner: Traversal<Out
 }
 
 // Returns the path that follows this one, and then `inner` from each of its targets. Two lenses
-// make a lens, two prisms make a prism, and any other pair makes a traversal.
+// make a lens, two prisms make a prism, and any other pair makes a traversal. It's lawful if both
+// paths are, and neither tells apart two values that the user's equality calls the same.
 pub fn Traversal.then<Self: Traversal<Whole>, Whole: Owned + Copy, Inner: Traversal<Self.Part>>(
   take self,
   take inner: Inner,
