@@ -1,0 +1,5 @@
+#!/bin/sh
+set -eu
+
+stet build tests/large_scopes.stet -o tmp/large_scopes
+tmp/large_scopes
