@@ -24,23 +24,76 @@ Members is Traversal<Node> {
   }
 }
 
-fn passed_down(names: Set<Text>, _parent: Node, _position: Int) -> Descent<Set<Text>> {
-  :enter(names)
-}
+fn passed_down(_names: Set<Text>, _parent: Node, _position: Int) -> Descent<Set<Text>> { :inherit }
 
 fn resolved(node: Node, names: Set<Text>) -> Node? {
   if node is :named(name) and names.has(name) { :number(names.size) } else { none }
 }
 
-fn main() -> u8 {
-  names = List.filled_by(size, at => "f{at}")
-  root = Node.group(names.map(name => :named(name)))
-
+// Says if a pass gave the right answer quickly.
+fn is_quick(pass: Str, is_right: fn() -> Bool) -> Bool {
   start = Clock.monotonic()
-  changed = Members {}.rewrite_in_scope(root, Set.of(names), passed_down, resolved)
+  if not is_right() { panic("a pass gave a wrong answer") }
   elapsed = Clock.monotonic() - start
-  if changed != :group(List.filled(size, Node.number(size))) { panic("a pass gave a wrong answer") }
+  Log.line("{pass} took {elapsed}")
+  elapsed < time_limit
+}
 
-  Log.line("rewriting a module took {elapsed}")
-  if elapsed < time_limit { 0 } else { 1 }
+// Each level has the same number of leaves, and then the level below it.
+fn tree_of(leaves: [Node], per_level: Size) -> Node {
+  var below = List<Node>()
+  for level in leaves.chunks(per_level) {
+    var members = copy level
+    members.append(below)
+    below = [:group(members)]
+  }
+
+  below.remove(0)
+}
+
+fn walks_are_quick(per_level: Size) -> Bool {
+  Log.line("with {per_level} leaves at each level")
+  names = Set.of(List.filled_by(size, at => "f{at}"))
+  root = tree_of(names.map(name => Node.named(name)), per_level)
+  expected = tree_of(List.filled(size, Node.number(size)), per_level)
+
+  is_quick("a visit", () => {
+    var known = 0
+    Members {}.each_node_in_scope(root, names, passed_down, (node, scope) => {
+      if resolved(node, scope) is not none { known += 1 }
+    })
+
+    known == size
+  })
+    and is_quick("a rewrite", () => {
+      Members {}.rewrite_in_scope(root, names, passed_down, resolved) == expected
+    })
+}
+
+// An array isn't on the heap, so even leaving room for one with each child would take 800 MB.
+fn rewrites_with_an_array() -> Bool {
+  steps = [1; size]
+  var root = Node.group(List.filled(size, Node.number(0)))
+  for _ in 0..100 {
+    root = Members {}.rewrite_in_scope(root, steps, first_has_its_own, (node, scope) => {
+      if node is :number(value) { :number(value + scope[value]) } else { none }
+    })
+  }
+
+  root == :group(List.filled_by(size, at => Node.number(if at == 0 { 200 } else { 100 })))
+}
+
+fn first_has_its_own(_steps: [Int; size], _parent: Node, position: Int) -> Descent<[Int; size]> {
+  if position == 0 { :enter([2; size]) } else { :inherit }
+}
+
+fn main() -> u8 {
+  verdicts = [
+    walks_are_quick(size),
+    walks_are_quick(100),
+    walks_are_quick(1),
+    is_quick("100 rewrites with an array for a scope", rewrites_with_an_array),
+  ]
+
+  if verdicts.has(false) { 1 } else { 0 }
 }
