@@ -16,6 +16,7 @@ None.
 10. A node's scope comes only from the nodes above it, never from a sibling's scope. Nothing in a skipped child is shown to me as a node, or changed.
 11. From the top down, my rule is shown a node before any of that node's children. A child that it drops then is never shown to it as a node.
 12. In either order, a tree that I get from `rewrite_until_done` took no more replacements than my limit.
+13. A scope that I pass down unchanged, with `:inherit`, isn't copied for each child, in a visit or a rewrite.
 
 ## Other rules
 - Writing a new key through `entry` adds it at the end of the Map, and removing one keeps the others in order.

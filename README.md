@@ -149,17 +149,19 @@ expect names.targets(:add(x, :add(:number(1), :variable("y")))) == ["x", "y"]
 
 It's lawful if both paths are, and **no write gives the second path a target in a node above the one written.** A second path that goes by a node's case alone keeps that. One that also matches a sum ending in `y` doesn't, since renaming `x` to `y` in `1 + x` makes the sum match.
 
-**Scope.** `each_node_in_scope` and `rewrite_in_scope` take the root's scope, of any Owned type, and a function that gets a parent's scope, the parent, and a child's position from 0. It returns `:enter(scope)` with that child's scope, or `:skip` to leave out the child and everything under it. The other children keep their positions. In a rewrite, it sees the parent as it was before any of its children changed, and a replacement isn't rewritten again.
+**Scope.** `each_node_in_scope` and `rewrite_in_scope` take the root's scope, of any Owned type, and a function that gets a parent's scope, the parent, and a child's position from 0. It returns `:enter(scope)` with that child's scope, `:inherit` to pass the parent's down without copying it, or `:skip` to leave out the child and everything under it. The other children keep their positions. In a rewrite, it sees the parent as it was before any of its children changed, and a replacement isn't rewritten again.
 
 ```stet
-fn binds_x(is_bound: Bool, parent: Term, position: Int) -> Descent<Bool> {
-  :enter(is_bound or (parent is :let("x", _, _) and position == 1))
+fn binds_x(_is_bound: Bool, parent: Term, position: Int) -> Descent<Bool> {
+  if parent is :let("x", _, _) and position == 1 { :enter(true) } else { :inherit }
 }
 
 fn three_for_x(term: Term, is_bound: Bool) -> Term? { if term == x and not is_bound { :number(3) } else { none } }
 
 expect children.rewrite_in_scope(:let("x", x, x), false, binds_x, three_for_x) == :let("x", :number(3), x)
 ```
+
+**Say `:inherit` wherever a scope is unchanged,** since each `:enter` makes a scope of its own, even from the parent's. A visit holds one of those for each level above it. A rewrite holds one for every child of each node above it, because it asks for them all before it changes any. So if 10,000 children each `:enter` a Set of 10,000 names, a rewrite takes 3 s and 7 GB, against 1 ms and 13 MB if they inherit it. Where many children need different scopes, put the large part that they share in a `Frozen`, and keep what each one adds beside that.
 
 **Until done.** By default, `rewrite_until_done` finishes a node's children first, in order, and then tries the rule on the node. It treats a replacement in the same way, children first. The limit is 0 or more, and counts the replacements in the whole tree, even those equal to what they replace. Using exactly the limit succeeds, and one more fails with `TooManyRewrites`.
 
@@ -297,6 +299,7 @@ The first two also hold for `plus` of two such paths. The last two assume that t
   - `rewrite_until_done` keeps to its order and its limit, and leaves no node to replace. From the top down, it doesn't show a child that's been dropped.
 - That an update leaves the value that you still hold as it was, even through `frozen`. That rests on how Stet copies values.
 - The rest of what the checkers do, and all that they do on any path that isn't named above. For `check_traversal`, that includes never accusing a lawful path, catching a repeat whose positions depend on the values, and reporting that `update` and `each` disagree. The checkers' verdicts are compared with the laws on about 85,000 small lenses, prisms and traversals. They also have to find one planted fault, wherever it lies among the samples.
+- That an inherited scope isn't copied. The walks take scopes of types that can't be copied at all.
 - How long a check or a tree walk takes.
 
 `get` checks at run time that a Lens type of your own has a target, and panics if it has none. The tree walks and `anywhere` are recursive, so a tree that's too deep for the stack panics. They're tested to 10,000 levels, on a path that never copies. `rewrite_in_scope` also panics if an unlawful path's `update` reaches more children than its `each` showed.

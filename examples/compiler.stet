@@ -50,11 +50,16 @@ const every_variable = operands.anywhere(variable)
 
 fn variables(term: Term) -> List<Text> { Set.of(every_variable.targets(term)).keys() }
 
-// A let binds its name in its body, and not in its value.
+// A let binds its name in its body, and not in its value. A child with no new name inherits the
+// Set, which saves copying it.
 fn bound_in(bound: Set<Text>, parent: Term, position: Int) -> Descent<Set<Text>> {
-  var names = bound
-  if parent is :let(name, _, _) and position == 1 { names.add(name) }
-  :enter(names)
+  if parent is :let(name, _, _) and position == 1 and not bound.has(name) {
+    var names = bound
+    names.add(name)
+    :enter(names)
+  } else {
+    :inherit
+  }
 }
 
 // Replaces a variable wherever no let binds it. The value is a number, since a let could capture a

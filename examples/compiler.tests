@@ -17,3 +17,9 @@ test "the pass's paths are lawful" (term: Term, other: Term, name: Text) {
   expect variable.check_prism([term], [name]) is none
   expect every_variable.check_traversal([term], [name, "x"]) is none
 }
+
+test "a name stays bound under a let that binds it again, and under one that binds another" {
+  x = Term.variable("x")
+  term = Term.let("x", :number(1), :let(each("x", "y"), x, x))
+  expect substituted(:add(term, x), "x", 3) == :add(term, :number(3))
+}
