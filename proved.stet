@@ -12,6 +12,7 @@ part proofs/joined_traversals
 part proofs/joined_by_equality
 part proofs/checkers
 part proofs/check_traversal
+part proofs/kept_targets
 part proofs/trees
 
 // A claim about lawful paths needs a whole that's larger than its part. From Int to Int, no lawful
