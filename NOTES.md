@@ -17,6 +17,7 @@ None.
 11. From the top down, my rule is shown a node before any of that node's children. A child that it drops then is never shown to it as a node.
 12. In either order, a tree that I get from `rewrite_until_done` took no more replacements than my limit.
 13. A scope that I pass down unchanged, with `:inherit`, isn't copied for each child, in a visit or a rewrite.
+14. If every write that gives a sample part to one particular target and keeps another's value fails to read back, or every one fails to be undone, the checker tells me, whichever target comes first.
 
 ## Other rules
 - Writing a new key through `entry` adds it at the end of the Map, and removing one keeps the others in order.
@@ -31,4 +32,5 @@ None.
 - With no samples, a checker tries the laws that it still can, and passes if they hold.
 - For each sample whole, a checker writes each sample part to all the targets, and deals the parts out in turn from each starting point. It tries those writes alone, in every pair, and followed by restoring the targets.
 - It also reads back writes of each sample part to just some of the targets. So it catches a path that reaches one target twice, if any sample part differs from that target's value.
-- Last, for any two targets and any two sample parts in either order, it tries a write that gives those parts to those targets, and one of the two to each other target. It reads that back, and checks that restoring the targets undoes it.
+- Then, for any two targets and any two sample parts in either order, it tries a write that gives those parts to those targets, and one of the two to each other target. It reads that back, and checks that restoring the targets undoes it.
+- Last, for any two targets in either order and any sample part, it tries a write that gives that part to one and keeps the other's value. Each other target gets that part or keeps its value. It reads that back and undoes it too.

@@ -231,7 +231,7 @@ Say `Lens` only if there's always exactly one target, since `get` panics if it f
 - **A lens** also has exactly one target.
 - **A prism** also has at most one, and matching and building undo each other.
 
-With several targets, a checker gives any two of your parts to any two targets, in a write that it reads back and then undoes. It also writes each part to just some of the targets. It doesn't try every mix of your parts, so **it may miss a fault that needs particular parts at three or more targets at once.** It only tries "the later of two writes wins" on writes that give all the targets one part, or deal the parts out in turn. Its time grows with the square of the number of parts, and as n log n for n targets.
+With several targets, a checker gives any two of your parts to any two targets, in a write that it reads back and then undoes. It does the same with any one part at any target while any other target keeps its value, whichever of them comes first. It doesn't try every mix of your parts, so **it may miss a fault that needs particular parts at three or more targets at once.** It only tries "the later of two writes wins" on writes that give all the targets one part, or deal the parts out in turn. Its time grows with the square of the number of parts, and as n log n for n targets.
 
 Your equality has to find each value the same as itself, which `==` doesn't for NaN.
 
@@ -279,9 +279,10 @@ Where a proof goes by `==`, those **don't stand for a type whose equal values ca
 **`check_traversal`, on one path made by `traversal`**
 - By `==`, it catches a path that reaches one target twice, if a sample part differs from that target's value. The repeat has to be at the same two positions in every whole with as many targets as your sample.
 - Pick two targets, and a sample part for each. If every write that gives them those parts fails to read back or to be undone, it catches that, by any equality and in any order of your samples.
+- Pick a target and a sample part, and another target before or after it. If every write that gives the one that part and keeps the other's value fails to read back or to be undone, it catches that, by any equality.
 - A bad write that it reports is real, in the same sense as above. Each target in that write gets a sample part or its old value.
 
-The first two also hold for `plus` of two such paths. The last two assume that the checker's writes hand each target its own part, which is only tested.
+The first three also hold for `plus` of two such paths. The last three assume that the checker's writes hand each target its own part, which is only tested.
 
 **`rewrite_until_done`, on one path made by `traversal`**
 - If it gives you a tree, in either order, your rule has no replacement for that tree's root. Nothing else about it is proved, not even that you get a tree, or the right one.

@@ -7,9 +7,10 @@ part of optics
 // Tries the laws that every path should keep. In each of `wholes`, it writes each of `parts` to all
 // the targets, and then deals them out in turn from each starting point. It tries every pair of
 // those writes, so its time grows with the square of the number of parts. It also writes each part
-// to just some of the targets, which exposes a path that reaches one of them twice. Last, it gives
-// any two parts to any two targets, in a write that it reads back and undoes. For n targets, its
-// time grows as n log n.
+// to just some of the targets, which exposes a path that reaches one of them twice. Then it gives
+// any two parts to any two targets, in a write that it reads back and undoes. Last, it does the
+// same with any part at any target while any other is kept. For n targets, its time grows as n log
+// n.
 pub fn Traversal.check_traversal<Self: Traversal<Whole>, Whole: Owned + Copy>(
   self,
   wholes: [Whole],
@@ -23,6 +24,7 @@ pub fn Traversal.check_traversal<Self: Traversal<Whole>, Whole: Owned + Copy>(
       else check_writes(self, whole, parts, same_whole, same_part)
       else check_partial_writes(self, whole, parts, same_part)
       else check_mixed_writes(self, whole, parts, same_whole, same_part)
+      else check_kept_targets(self, whole, parts, same_whole, same_part)
     if found is not none { return found }
   }
 
@@ -163,7 +165,8 @@ internal fn check_writes<P: Traversal<Whole>, Whole: Owned + Copy>(
 
 // Writes each part to every other run of 1, 2, 4 and so on targets, and keeps the rest as they
 // were. Any two positions differ in some bit, so one of those writes changes one and keeps the
-// other. If both are really the same target, it can't be read back.
+// other. If both are really the same target, it can't be read back. `check_kept_targets` would find
+// that too, but callers get this counterexample ahead of a mixed write's or an undo's.
 internal fn check_partial_writes<P: Traversal<Whole>, Whole: Owned + Copy>(
   path: P,
   whole: Whole,
@@ -174,7 +177,7 @@ internal fn check_partial_writes<P: Traversal<Whole>, Whole: Owned + Copy>(
   if original.size < 2 { return none }
   for part in parts {
     for bit in 0..(original.size - 1).bit_width() {
-      written = partial_write(original, part, bit)
+      written = partial_write(original, part, bit, digit: 1)
       found = check_read_back(path, whole, written, write(path, whole, written), same_part)
       if found is not none { return found }
     }
@@ -183,15 +186,16 @@ internal fn check_partial_writes<P: Traversal<Whole>, Whole: Owned + Copy>(
   none
 }
 
-// Puts `part` at each position that has the bit set.
+// Puts `part` at each position whose bit is `digit`.
 internal fn partial_write<Part: Owned + Copy>(
   original: [Part],
   part: Part,
   bit: Int,
+  digit: Int,
 ) -> List<Part> {
   require 0 <= bit < 64
 
-  List.filled_by(original.size, at => if ((at >> bit) & 1) == 1 { part } else { original[at] })
+  List.filled_by(original.size, at => if ((at >> bit) & 1) == digit { part } else { original[at] })
 }
 
 // Writes two parts in alternating runs of 1, 2, 4 and so on targets, for every two parts in both
@@ -232,6 +236,32 @@ internal fn mixed_write<Part: Owned + Copy>(
   require 0 <= bit < 64
 
   List.filled_by(target_count, at => if ((at >> bit) & 1) == 1 { if_set } else { if_clear })
+}
+
+// Reads back and undoes each partial write, and its opposite. So for any two targets, one of these
+// changes the first and keeps the second, and another keeps the first and changes the second.
+internal fn check_kept_targets<P: Traversal<Whole>, Whole: Owned + Copy>(
+  path: P,
+  whole: Whole,
+  parts: [P.Part],
+  same_whole: fn(Whole, Whole) -> Bool,
+  same_part: fn(P.Part, P.Part) -> Bool,
+) -> Counterexample<Whole, P.Part>? {
+  original = path.targets(whole)
+  if original.size < 2 { return none }
+  for part in parts {
+    for bit in 0..(original.size - 1).bit_width() {
+      for digit in 0..2 {
+        written = partial_write(original, part, bit, digit)
+        changed = write(path, whole, written)
+        found = check_read_back(path, whole, written, changed, same_part)
+          else check_undo(path, whole, original, written, changed, same_whole)
+        if found is not none { return found }
+      }
+    }
+  }
+
+  none
 }
 
 // `changed` is what came of writing `written` to `whole`.

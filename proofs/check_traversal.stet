@@ -191,4 +191,12 @@ pub proof fn check_traversal_reports_real_faults(given: Samples, path: InnerTrav
       given.is_real_for_traversal(path, fault)
     }
   }
+
+  prove every whole in given.wholes {
+    if optics.check_kept_targets(
+      path, whole, given.parts, given.same_whole, given.same_part,
+    ) returns some(fault) {
+      given.is_real_for_traversal(path, fault)
+    }
+  }
 }

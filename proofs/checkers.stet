@@ -243,7 +243,7 @@ proof fn a_repeat_is_caught(path: any Traversal<Row> of Int, repeat: Repeat) {
   spec bit = (repeat.first ^ repeat.second).bit_width() - 1
   a_bit_differs(repeat.first, repeat.second, original.size - 1)
 
-  prove if optics.partial_write(original, repeat.part, bit) returns written
+  prove if optics.partial_write(original, repeat.part, bit, 1) returns written
       and optics.write(path, whole, written) returns changed
       and optics.check_read_back(path, whole, written, changed, optics.equal) returns verdict {
     verdict is not none

@@ -43,6 +43,30 @@ proof fn a_fault_at_a_kept_target_is_caught(
   ) returns verdict {
     verdict is not none
   }
+
+  // One of the two writes for the highest bit in which the positions differ shows the fault.
+  spec whole = pair.whole
+  spec original = path.targets(whole)
+  spec first = min(pair.changed, pair.kept)
+  spec second = max(pair.changed, pair.kept)
+  spec bit = (first ^ second).bit_width() - 1
+  spec digit = if pair.changed < pair.kept { 0 } else { 1 }
+  a_bit_differs(first, second, original.size - 1)
+
+  prove if optics.partial_write(original, pair.part, bit, digit) returns written
+      and optics.write(path, whole, written) returns changed
+      and optics.check_read_back(path, whole, written, changed, given.same_part) returns none
+      and optics.check_undo(
+        path, whole, original, written, changed, given.same_whole,
+      ) returns verdict {
+    verdict is not none
+  }
+
+  prove if optics.check_kept_targets(
+    path, whole, given.parts, given.same_whole, given.same_part,
+  ) returns verdict {
+    verdict is not none
+  }
 }
 
 pub proof fn a_fault_at_a_kept_target_of_a_traversal_is_caught(
