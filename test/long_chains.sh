@@ -41,6 +41,33 @@ fn main() {
 END
 }
 
+# Prints a program that writes through the path $1 into a list, reads it back and checks it.
+through_a_list() {
+  cat <<END
+import optics { Traversal, identity }
+
+data Cell$run { n: Int }
+const row = identity<List<Cell$run>>()
+
+fn is_any(_cell: Cell$run) -> Bool { true }
+
+fn main() {
+  path = $(printf '%s' "$1" | tr -d '\n')
+  cells = List.filled_by($last + 1, n => Cell$run { n })
+  changed = path.modify(cells, cell => Cell$run { n: cell.n + 1 })
+  is_right = path.targets(changed).map(cell => cell.n - 1) == cells.map(cell => cell.n)
+  Console.print("{is_right and path.check_traversal([cells], [cells[0]]) is none}")
+}
+END
+}
+
+ready_made_steps() { through_a_list "row.at(0)$(for_each '.plus(row.at(#))')"; }
+bracketed_to_the_right() { through_a_list "row.at(0)$(for_each '.plus(row.at(#)')$(for_each ')')"; }
+
+with_more_steps() {
+  through_a_list "row.at(0)$(for_each '.plus(row.at(#))').filter(is_any).then(identity<Cell$run>())"
+}
+
 # Builds what the function $1 prints, and expects that program to print $2.
 expect_quick_build() {
   "$1" > "$program.stet"
@@ -62,3 +89,6 @@ mkdir -p tmp
 stet build "$program.stet" -o "$program"
 
 expect_quick_build syntax_tree 'c0([leaf(2), c47([leaf(3), leaf(4)])])'
+expect_quick_build ready_made_steps true
+expect_quick_build bracketed_to_the_right true
+expect_quick_build with_more_steps true

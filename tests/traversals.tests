@@ -67,3 +67,19 @@ test "filter skips the targets that fail its test" {
   expect rats.then(name_lens).targets(skirmish()) == ["Rat", "Rat"]
   expect enemy_health.targets(rats.then(fighter_health).set(skirmish(), 0)) == [0, 7, 0]
 }
+
+fn plus_of<Whole: Owned + Copy, Front: Traversal<Whole>, Back: Traversal<Whole> of Front.Part>(
+  front: Front,
+  back: Back,
+) -> optics.Plus<Whole, Front, Back> {
+  front.plus(back)
+}
+
+type Itself = optics.Identity<Int>
+type ThreeTimes = optics.Plus<Int, optics.Plus<Int, Itself, Itself>, Itself>
+
+test "a user can name the type that plus returns" {
+  itself = optics.identity<Int>()
+  path: ThreeTimes = plus_of<Int, Itself, Itself>(itself, itself).plus<Itself>(itself)
+  expect path.targets(7) == [7, 7, 7]
+}
