@@ -63,6 +63,12 @@ A path is a Lens if all of its steps are, and a Prism if all of its steps are. E
 
 Three steps are lawful only with care. A write through `filter` has to leave its targets passing the test. The two sides of `plus` have to reach separate parts, and neither may change which targets the other has, as by writing a field that the other's filter tests. The second side finds its targets after the first has written. `anywhere` has its condition below.
 
+## Long paths
+
+The compiler's time grows steeply with the length of one chain of `plus`. A chain of 48 paths builds in about 6 s, one of 64 in 16 s and one of 96 in a minute, and one of 128 doesn't compile. To avoid that, bracket them in groups of about eight, as in `a.plus(b).plus(c.plus(d))`, or give each group a constant. The targets and their order stay the same, and 48 paths then build in a second, and 128 in 3 s.
+
+A chain of more than about 25 steps that each go deeper, such as `then`, `key` or `filter`, doesn't compile, and the error is `endless-instances`. Group those too, as in `a.then(b).then(c.key("spec"))`.
+
 ## When a join is lawful
 
 Joining lawful paths gives a lawful path, **if neither tells apart two values that your equality calls the same.** The package can't know what matters to you. For example, `==` ignores a Map's order, but `values` goes by it. So a lens that sorts a Map is lawful by `==`, and yet joining it to `values` can swap two players' scores:
@@ -301,6 +307,6 @@ The first three also hold for `plus` of two such paths. The last three assume th
 - That an update leaves the value that you still hold as it was, even through `frozen`. That rests on how Stet copies values.
 - The rest of what the checkers do, and all that they do on any path that isn't named above. For `check_traversal`, that includes never accusing a lawful path, catching a repeat whose positions depend on the values, and reporting that `update` and `each` disagree. The checkers' verdicts are compared with the laws on about 85,000 small lenses, prisms and traversals. They also have to find one planted fault, wherever it lies among the samples.
 - That an inherited scope isn't copied. The walks take scopes of types that can't be copied at all.
-- How long a check or a tree walk takes.
+- How long a check, a tree walk or a build takes.
 
 `get` checks at run time that a Lens type of your own has a target, and panics if it has none. The tree walks and `anywhere` are recursive, so a tree that's too deep for the stack panics. They're tested to 10,000 levels, on a path that never copies. `rewrite_in_scope` also panics if an unlawful path's `update` reaches more children than its `each` showed.

@@ -29,28 +29,33 @@ pub FunctionTraversal<Whole: Owned + Copy, Part: Owned + Copy> is Traversal<Whol
   }
 }
 
-// What `plus` returns.
-pub type Plus<Whole: Owned + Copy, Front: Traversal<Whole>, Back: Traversal<Whole> of Front.Part> {
+// What `plus` returns. Part is a parameter because the compiler would work out `Front.Part` by
+// going down the whole of a chain at each use, and a long chain would take minutes to build.
+pub type Both<Whole: Owned + Copy, Part: Owned + Copy, Front: Traversal<Whole> of Part, Back: Traversal<Whole> of Part> {
   front: Front,
   back: Back,
 }
+
+// A shorter name for that, for a user's signatures. A chain builds more slowly if `plus` uses it.
+pub type Plus<Whole: Owned + Copy, Front: Traversal<Whole>, Back: Traversal<Whole> of Front.Part> =
+  Both<Whole, Front.Part, Front, Back>
 
 // Returns the path to this one's targets, followed by those of `other`. It's lawful if both are,
 // they reach separate parts, and neither's writes change which targets the other has.
 pub fn Traversal.plus<Self: Traversal<Whole>, Whole: Owned + Copy, Other: Traversal<Whole> of Self.Part>(
   take self,
   take other: Other,
-) -> Plus<Whole, Self, Other> {
-  Plus { front: self, back: other }
+) -> Both<Whole, Self.Part, Self, Other> {
+  Both { front: self, back: other }
 }
 
-pub Plus<Whole: Owned + Copy, Front: Traversal<Whole>, Back: Traversal<Whole> of Front.Part> is Traversal<Whole> {
-  fn each<E>(self, whole: Whole, visit: fn(Front.Part) fails E) fails E {
+pub Both<Whole: Owned + Copy, Part: Owned + Copy, Front: Traversal<Whole> of Part, Back: Traversal<Whole> of Part> is Traversal<Whole> {
+  fn each<E>(self, whole: Whole, visit: fn(Part) fails E) fails E {
     @front.each(whole, visit)
     @back.each(whole, visit)
   }
 
-  fn update<E>(self, edit whole: Whole, change: fn(edit Front.Part) fails E) fails E {
+  fn update<E>(self, edit whole: Whole, change: fn(edit Part) fails E) fails E {
     @front.update(edit whole, change)
     @back.update(edit whole, change)
   }
