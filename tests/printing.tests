@@ -1,5 +1,5 @@
 // A reader can tell any two counterexamples apart by how they print.
-import optics { Counterexample }
+import optics { Counterexample, Lens, Traversal, lens }
 
 const awkward: List<Text> = ["", " ", "a", "a ", "a, a", `a", "a`, "\n", "a\n  found a", "[a]"]
 
@@ -60,4 +60,21 @@ test "bytes and Ascii parts print one by one, like any others" {
   }
 
   expect "{tiles}".contains("start with 91\n  write [35, 46]\n")
+}
+
+data Bag { counts: Map<Text, Int> }
+
+fn counts_of(bag: Bag) -> Map<Text, Int> { bag.counts }
+fn ignoring_counts(take bag: Bag, _counts: Map<Text, Int>) -> Bag { bag }
+
+test "a counterexample at a Map's entry can be printed" {
+  arrows = lens(counts_of, ignoring_counts).entry("arrow")
+  found = arrows.check_lens([Bag { counts: Map() }], [3]) else panic("missed")
+  expect "{found}" == """
+    broken law: you read back what you wrote
+      start with Bag \{ counts: Map \{} }
+      write [some(3)]
+      expected the targets [some(3)]
+      found [none]
+    """
 }
