@@ -70,11 +70,58 @@ fn ignoring_counts(take bag: Bag, _counts: Map<Text, Int>) -> Bag { bag }
 test "a counterexample at a Map's entry can be printed" {
   arrows = lens(counts_of, ignoring_counts).entry("arrow")
   found = arrows.check_lens([Bag { counts: Map() }], [3]) else panic("missed")
-  expect "{found}" == """
+  expect found.steps() == """
     broken law: you read back what you wrote
       start with Bag \{ counts: Map \{} }
       write [some(3)]
       expected the targets [some(3)]
       found [none]
     """
+}
+
+// Two counterexamples that between them have the value in every place.
+fn holding<T: Owned + Copy>(value: T) -> List<Counterexample<T, T>> {
+  read = Counterexample<T, T> {
+    law: :read_back,
+    whole: value,
+    writes: [[value, value]],
+    mismatch: :targets([value], [value]),
+  }
+
+  [read, Counterexample { ..read, writes: [], mismatch: :wholes(value, value) }]
+}
+
+// Their steps, for a value that should print as `text`.
+fn steps_with(text: Str) -> List<Text> {
+  start = "broken law: you read back what you wrote\n  start with {text}\n"
+  [
+    "{start}  write [{text}, {text}]\n  expected the targets [{text}]\n  found [{text}]",
+    "{start}  expected {text}\n  found {text}",
+  ]
+}
+
+test "the steps show any whole or part that Stet only prints inside another value" (
+  n: Int,
+  byte: u8,
+) {
+  expect holding<Int?>(none).map(found => found.steps()) == steps_with("none")
+  expect holding<Int?>(n).map(found => found.steps()) == steps_with("some({n})")
+  expect holding(some(some(n))).map(found => found.steps()) == steps_with("some(some({n}))")
+  expect holding<(Int?)?>(some(none)).map(found => found.steps()) == steps_with("some(none)")
+  expect holding<List<u8>>([byte]).map(found => found.steps()) == steps_with("[{byte}]")
+  expect holding<List<u8>?>([byte]).map(found => found.steps()) == steps_with("some([{byte}])")
+  expect holding(()).map(found => found.steps()) == steps_with("()")
+}
+
+test "a text inside an optional is quoted and escaped" {
+  (text, printed) = each(("none", `some("none")`), ("", `some("")`), ("a\"\n", `some("a\"\n")`))
+  expect holding<Text?>(text).map(found => found.steps()) == steps_with(printed)
+}
+
+fn interpolated<T: Owned + Copy + Shown>(found: Counterexample<T, T>) -> Text { "{found}" }
+
+test "the steps are what any other counterexample prints, even in generic code" (
+  found: Counterexample<Text, Text>,
+) {
+  expect found.steps() == interpolated(found)
 }
