@@ -27,7 +27,7 @@ None.
 - `rewrite_in_scope` panics if an unlawful path's `update` reaches more children than its `each` showed, since those have no scope.
 - From the top down, the first walk covers the whole tree before any parent is tried again, so a failure in that walk comes before one in the second.
 - A negative limit for `rewrite_until_done` is the caller's mistake, and panics.
-- A printed counterexample quotes and escapes its texts.
+- A printed counterexample quotes and escapes its texts, even inside an optional.
 - A sample that isn't equal to itself, such as NaN under `==`, is reported as breaking a law, even for a lawful path.
 - With no samples, a checker tries the laws that it still can, and passes if they hold.
 - For each sample whole, a checker writes each sample part to all the targets, and deals the parts out in turn from each starting point. It tries those writes alone, in every pair, and followed by restoring the targets.

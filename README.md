@@ -255,6 +255,27 @@ test "a setter that shouts isn't lawful, unless case doesn't matter" {
 }
 ```
 
+Stet doesn't interpolate an optional, a list of bytes or `()`, so `"{fault}"` doesn't compile if the part or the whole is one of those. The part of every path that ends in `entry` is an optional. **Call `fault.steps()` instead,** which gives the same steps:
+
+```stet
+data Bag { counts: Map<Text, Int> }
+
+fn counts_of(bag: Bag) -> Map<Text, Int> { bag.counts }
+fn ignoring_counts(take bag: Bag, _counts: Map<Text, Int>) -> Bag { bag }
+
+test "a setter that ignores its part loses the arrows" {
+  arrows = lens(counts_of, ignoring_counts).entry("arrow")
+  fault = arrows.check_lens([Bag { counts: Map() }], [3]) else panic("it passed")
+  expect fault.steps() == """
+    broken law: you read back what you wrote
+      start with Bag \{ counts: Map \{} }
+      write [some(3)]
+      expected the targets [some(3)]
+      found [none]
+    """
+}
+```
+
 ## What's proved
 
 The proofs are in proved.stet and proofs/. Here, **a function path** is one that you make with `lens`, `prism` or `traversal`, from any functions. The proofs don't cover a path type of your own.

@@ -36,22 +36,39 @@ pub data Counterexample<Whole: Owned + Copy, Part: Owned + Copy> {
 }
 
 Counterexample<Whole: Owned + Copy + Shown, Part: Owned + Copy + Shown> is Shown {
-  fn text(self) -> Text {
-    var text = "broken law: {@law.wording}\n  start with {literal(@whole)}\n"
-    for parts in @writes { text.add("  write {listed(parts)}\n") }
-    text + match @mismatch {
-      :targets(expected, found) =>
-        "  expected the targets {listed(expected)}\n  found {listed(found)}"
-      :wholes(expected, found) => "  expected {literal(expected)}\n  found {literal(found)}"
-      :target_count(found) => "  found {found.with_noun("target", "targets")}"
-    }
+  fn text(self) -> Text { @steps() }
+}
+
+// Returns the steps that a Counterexample prints as. Unlike interpolating it, this also works if
+// its whole or its part is an optional, a list of bytes or `()`.
+//
+// Leave out the arguments. Stet only prints those types inside another value, such as a tuple, and
+// these defaults ask that a tuple is Shown, which a type parameter's traits can't.
+pub fn Counterexample.steps(
+  self,
+  show_whole: fn((Whole, Int)) -> Text = shown,
+  show_part: fn((Part, Int)) -> Text = shown,
+) -> Text {
+  var text = "broken law: {@law.wording}\n  start with {literal(@whole, show_whole)}\n"
+  for parts in @writes { text.add("  write {listed(parts, show_part)}\n") }
+  text + match @mismatch {
+    :targets(expected, found) =>
+      "  expected the targets {listed(expected, show_part)}\n  found {listed(found, show_part)}"
+    :wholes(expected, found) =>
+      "  expected {literal(expected, show_whole)}\n  found {literal(found, show_whole)}"
+    :target_count(found) => "  found {found.with_noun("target", "targets")}"
   }
 }
 
+// The default for the arguments of `steps`.
+pub fn shown<T: Shown>(value: T) -> Text { "{value}" }
+
 // A List of Ascii would print as one string, so this prints each part by itself.
-fn listed<Part: Owned + Copy + Shown>(parts: [Part]) -> Text { "[{parts.map(literal).join(", ")}]" }
+fn listed<Part: Owned + Copy>(parts: [Part], show: fn((Part, Int)) -> Text) -> Text {
+  "[{parts.map(part => literal(part, show)).join(", ")}]"
+}
 
 // Returns a value as it prints inside a tuple, where a Text is quoted and escaped.
-fn literal<T: Owned + Copy + Shown>(value: T) -> Text {
-  "{(value, 0)}".trim_prefix("(").trim_suffix(", 0)")
+fn literal<T: Owned + Copy>(value: T, show: fn((T, Int)) -> Text) -> Text {
+  show((value, 0)).trim_prefix("(").trim_suffix(", 0)")
 }
