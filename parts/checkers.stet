@@ -9,8 +9,9 @@ part of optics
 // those writes, so its time grows with the square of the number of parts. It also writes each part
 // to just some of the targets, which exposes a path that reaches one of them twice. Then it gives
 // any two parts to any two targets, in a write that it reads back and undoes. Last, it does the
-// same with any part at any target while any other is kept. For n targets, its time grows as n log
-// n.
+// same with any part at any target while any other is kept.
+//
+// For n targets, its time grows as n log n.
 pub fn Traversal.check_traversal<Self: Traversal<Whole>, Whole: Owned + Copy>(
   self,
   wholes: [Whole],

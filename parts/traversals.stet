@@ -36,7 +36,7 @@ pub type Both<Whole: Owned + Copy, Part: Owned + Copy, Front: Traversal<Whole> o
   back: Back,
 }
 
-// A shorter name for that, for a user's signatures. A chain builds more slowly if `plus` uses it.
+// A shorter name for that, for a user's signatures.
 pub type Plus<Whole: Owned + Copy, Front: Traversal<Whole>, Back: Traversal<Whole> of Front.Part> =
   Both<Whole, Front.Part, Front, Back>
 
