@@ -115,7 +115,7 @@ A test that two numbers are close isn't an equality in this sense, since the two
 | `set(whole, part)`, `modify(whole, change)` | Return a new whole, with every target replaced |
 | `update(edit whole, change)` | Edits the targets in a variable of yours |
 | `each_node(root, visit)` | Given a path from a node to its children, visits a whole tree, from the top down |
-| `rewrite(root, rule)` | Given the same, returns the tree with a rule applied once to each node, from the bottom up |
+| `rewrite(root, rule)` | Given the same, returns the tree with a rule applied once to each node, from the bottom up. A replacement isn't rewritten again |
 | `each_node_in_scope(root, scope, scope_of, visit)`, `rewrite_in_scope(root, scope, scope_of, rule)` | Do the same as those two, and give each node a scope |
 | `rewrite_until_done(root, limit, rule, order)` | Rewrites until the rule has no replacement for any node. The order is `:children_first` if you leave it out, or `:top_down` |
 
@@ -239,7 +239,7 @@ Say `Lens` only if there's always exactly one target, since `get` panics if it f
 
 With several targets, a checker gives any two of your parts to any two targets, in a write that it reads back and then undoes. It does the same with any one part at any target while any other target keeps its value, whichever of them comes first. It doesn't try every mix of your parts, so **it may miss a fault that needs particular parts at three or more targets at once.** It only tries "the later of two writes wins" on writes that give all the targets one part, or deal the parts out in turn. Its time grows with the square of the number of parts, and as n log n for n targets.
 
-Your equality has to find each value the same as itself, which `==` doesn't for NaN.
+Your equality has to find each value the same as itself, which `==` doesn't for NaN. A sample that isn't equal to itself is reported as breaking a law, even for a lawful path.
 
 A Counterexample has the `law`, the `whole` to start from, the `writes` to make and the `mismatch` that results. It prints as those steps, if your types can be printed.
 
