@@ -63,6 +63,20 @@ test "neither what's below a node with a target nor what's written is searched" 
   expect left_factors.set(nested, x) == :multiply(x, :multiply(b, c))
 }
 
+fn is_sum(term: Term) -> Bool { term is :add(_, _) }
+
+test "the search doesn't go below a node that stopped matching once it was written" {
+  sums = children.anywhere(identity<Term>().filter(is_sum))
+  var calls = 0
+  changed = sums.modify(chain_of_sums(2), sum => {
+    calls += 1
+    operands = children_of(sum)
+    :multiply(operands[0], operands[1])
+  })
+
+  expect "{changed}" == "(x + x) * x" and calls == 1
+}
+
 fn is_product(term: Term) -> Bool { term is :multiply(_, _) }
 
 const factors = identity<Term>().filter(is_product).then(children)

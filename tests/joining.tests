@@ -1,4 +1,4 @@
-import optics { Lens, Traversal, identity }
+import optics { Lens, Traversal, identity, lens }
 import ./game { Refused, Stats, World, fighter, health_lens, hero_lens, stats_lens }
 
 const hero_health = hero_lens.then(stats_lens).then(health_lens)
@@ -47,4 +47,46 @@ fn health_and_stats(world: World, stats: any Traversal<World> of Stats) -> (Int?
 test "a function can extend a path that it's given, and still use the original" (world: World) {
   stats = world.hero.stats
   expect health_and_stats(world, hero_lens.then(stats_lens)) == (stats.health, stats)
+}
+
+fn same(number: Int) -> Int { number }
+fn replaced(_number: Int, given: Int) -> Int { given }
+
+const step = lens(same, replaced)
+
+// The compiler refuses one more step, so this fails if a change nests a path's types more deeply.
+test "a chain can have 26 steps with no brackets" {
+  path = step
+    .then(step)
+    .then(step)
+    .then(step)
+    .then(step)
+    .then(step)
+    .then(step)
+    .then(step)
+    .then(step)
+    .then(step)
+    .then(step)
+    .then(step)
+    .then(step)
+    .then(step)
+    .then(step)
+    .then(step)
+    .then(step)
+    .then(step)
+    .then(step)
+    .then(step)
+    .then(step)
+    .then(step)
+    .then(step)
+    .then(step)
+    .then(step)
+    .then(step)
+  expect path.get(1) == 1 and path.set(1, 2) == 2
+}
+
+test "a longer one can be made of groups" {
+  eight = step.then(step).then(step).then(step).then(step).then(step).then(step).then(step)
+  path = eight.then(eight).then(eight).then(eight)
+  expect path.get(1) == 1 and path.set(1, 2) == 2
 }

@@ -22,6 +22,24 @@ test "a range that raises its high end to its low end is caught" {
   }
 }
 
+test "every write is tried in one sample whole before any is in the next" {
+  ends = traversal(ends_of, with_high_raised)
+  crossed = Span { low: 9, high: 1 }
+  expect ends.check_traversal([span, crossed], [100]) == Counterexample {
+    law: :read_back,
+    whole: span,
+    writes: [[100, 60]],
+    mismatch: :targets([100, 60], [100, 100]),
+  }
+
+  expect ends.check_traversal([crossed, span], [100]) == Counterexample {
+    law: :write_back,
+    whole: crossed,
+    writes: [[9, 1]],
+    mismatch: :wholes(crossed, Span { low: 9, high: 9 }),
+  }
+}
+
 fn with_ends_and_a_flag(whole: Span, ends: List<Int>) -> Span {
   Span { low: ends[0], high: ends[1], is_flagged: whole.is_flagged or ends[0] > ends[1] }
 }

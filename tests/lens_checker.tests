@@ -1,4 +1,7 @@
 import optics { Counterexample, Lens, Traversal, identity, lens }
+import runtime
+import sim
+import tasks
 import ./game { Stats, World, health_lens, hero_lens, stats_lens }
 
 const sample = Stats { health: 9, armor: 2 }
@@ -98,6 +101,13 @@ test "a lens with no target, or with several, is caught" {
   found = NotALens {}.check_lens([[5], List.filled(size, 5)], [1]) else panic("missed")
   expect found.law == :one_target and found.mismatch == :target_count(size)
   expect "{found}".ends_with("\n  found {size} targets")
+}
+
+test "where such a lens has no target, first gives none and get panics" {
+  expect NotALens {}.first([]) is none
+  sim.allow_panics(1)
+  expect tasks.isolated(() => NotALens {}.get([])) fails tasks.StopReport { reason: :panic, .. }
+  expect runtime.last_stop()?.message == "a type that says it's a Lens has no target"
 }
 
 // It shows only the first item, but once that's 1, its update goes on to the second.

@@ -62,6 +62,35 @@ test "bytes and Ascii parts print one by one, like any others" {
   expect "{tiles}".contains("start with 91\n  write [35, 46]\n")
 }
 
+fn itself<T: Owned + Copy>(whole: T) -> T { whole }
+fn unchanged<T: Owned + Copy>(take whole: T, _part: T) -> T { whole }
+
+// The package prints a value by putting it in a pair with 0, and trimming that pair's text.
+test "a pair that ends in 0 prints in full" {
+  found = lens(itself<(Int, Int)>, unchanged<(Int, Int)>).check_lens([(1, 0)], [(2, 0)])
+    else panic("missed")
+  expect found.steps() == "{found}"
+  expect "{found}" == """
+    broken law: you read back what you wrote
+      start with (1, 0)
+      write [(2, 0)]
+      expected the targets [(2, 0)]
+      found [(1, 0)]
+    """
+}
+
+test "so does a text that looks like one" {
+  found = lens(itself<Text>, unchanged<Text>).check_lens(["(a, 0)"], ["b, 0)"]) else panic("missed")
+  expect found.steps() == "{found}"
+  expect "{found}" == """
+    broken law: you read back what you wrote
+      start with "(a, 0)"
+      write ["b, 0)"]
+      expected the targets ["b, 0)"]
+      found ["(a, 0)"]
+    """
+}
+
 data Bag { counts: Map<Text, Int> }
 
 fn counts_of(bag: Bag) -> Map<Text, Int> { bag.counts }

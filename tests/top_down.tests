@@ -1,5 +1,5 @@
 import optics { RewriteOrder, TooManyRewrites, Traversal }
-import ./terms { Children, Term, a, b, chain_of_sums, children, x, y }
+import ./terms { Children, Term, a, b, c, chain_of_sums, children, x, y }
 
 const zero = Term.number(0)
 const one = Term.number(1)
@@ -66,6 +66,28 @@ test "a replacement is tried straight away, and children go first to last" {
 
   expect done == "a + b"
   expect replacements == ["a * 1", "a", "b"]
+}
+
+test "if nothing is replaced, the root is shown twice and every other node once" {
+  var shown = List<Text>()
+  done = outcome(:add(:multiply(a, b), c), 0, node => {
+    shown.push("{node}")
+    none
+  })
+
+  expect done == "(a * b) + c"
+  expect shown == ["(a * b) + c", "a * b", "a", "b", "c", "(a * b) + c"]
+}
+
+test "a replacement at the root's second showing counts, and starts the second walk" {
+  (limit, expected) = each((0, "over 0"), (2, "over 2"), (3, "6"))
+  var showings = 0
+  done = outcome(a, limit, node => {
+    showings += 1
+    if showings == 2 { :add(:add(one, two), three) } else { simplified(node) }
+  })
+
+  expect done == expected
 }
 
 fn doubled(term: Term) -> Term? {

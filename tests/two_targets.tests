@@ -34,6 +34,13 @@ test "a range whose width is capped is caught, in any order of the parts" {
   }
 }
 
+test "a bad write that keeps the first target is reported before one of two sample parts" {
+  ends = traversal(ends_of, with_capped_ends)
+  found = ends.check_traversal([Span { low: 10, high: 60 }], [0, 60, 120]) else panic("missed")
+  expect found.law == :read_back and found.writes == [[10, 120]]
+  expect found.mismatch == :targets([10, 120], [10, 110])
+}
+
 test "a capped range passes if no two parts reach the cap" {
   expect traversal(ends_of, with_capped_ends).check_traversal([span], [0, 60, 100]) is none
 }
