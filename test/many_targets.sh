@@ -1,5 +1,5 @@
 #!/bin/sh
 set -eu
 
-stet build tests/many_targets.stet -o tmp/many_targets
+stet build tests/checkers/many_targets.stet -o tmp/many_targets
 tmp/many_targets

@@ -1,5 +1,31 @@
-// A reader can tell any two counterexamples apart by how they print.
-import optics { Counterexample, Lens, Traversal, lens }
+// A counterexample prints as steps to follow, and a reader can tell any two apart.
+import optics { Counterexample, Lens, Traversal, lens, traversal }
+import ./lists { all_of, with_sorted }
+
+test "a counterexample prints as steps to follow" {
+  found = traversal(all_of, with_sorted).check_traversal([[5, 6]], [1, 2]) else panic("missed")
+  expect "{found}" == """
+    broken law: you read back what you wrote
+      start with [5, 6]
+      write [2, 1]
+      expected the targets [2, 1]
+      found [1, 2]
+    """
+}
+
+fn words_in(line: Text) -> List<Text> { line.split_text(", ").map(word => Text(word)) }
+fn with_words(_line: Text, words: List<Text>) -> Text { words.join(", ") }
+
+test "a printed counterexample shows where each text begins and ends" {
+  found = traversal(words_in, with_words).check_traversal([""], ["x, y"]) else panic("missed")
+  expect "{found}" == """
+    broken law: you read back what you wrote
+      start with ""
+      write ["x, y"]
+      expected the targets ["x, y"]
+      found ["x", "y"]
+    """
+}
 
 const awkward: List<Text> = ["", " ", "a", "a ", "a, a", `a", "a`, "\n", "a\n  found a", "[a]"]
 

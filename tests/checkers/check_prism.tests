@@ -1,5 +1,6 @@
+// What `check_prism` reports of the usual mistakes in a prism.
 import optics { Counterexample, Prism, Traversal, prism }
-import ./game { Loot, Stats, Tile, chest_prism, gold_prism }
+import ../game { Loot, Stats, Tile, chest_prism, gold_prism }
 
 test "a lawful prism is never accused" (tiles: List<Tile>, a: Int, b: Int) {
   expect chest_prism.then(gold_prism).check_prism(tiles, [a, b]) is none

@@ -1,15 +1,13 @@
+// What `check_traversal` reports of the usual mistakes in a traversal.
 import optics { Counterexample, Traversal, identity, lens, traversal }
-import ./game { Stats, World, each_enemy, health_lens, hero_lens, stats_lens }
-
-const numbers = identity<List<Int>>()
+import ../game { Stats, World, each_enemy, health_lens, hero_lens, stats_lens }
+import ./lists { all_of, numbers, with_sorted }
 
 test "a lawful traversal is never accused" (worlds: List<World>, a: Int, b: Int) {
   everyone = hero_lens.plus(each_enemy).then(stats_lens).then(health_lens)
   expect everyone.check_traversal(worlds, [a, b]) is none
 }
 
-fn all_of(list: List<Int>) -> List<Int> { list }
-fn with_sorted(_list: List<Int>, parts: List<Int>) -> List<Int> { parts.sorted() }
 fn with_distinct(_list: List<Int>, parts: List<Int>) -> List<Int> { Set.of(parts).keys() }
 
 test "a traversal that reorders its targets is caught" {
@@ -24,11 +22,6 @@ test "a traversal that reorders its targets is caught" {
 test "a traversal that merges equal targets is caught" {
   expect traversal(all_of, with_distinct).check_traversal([[5, 6]], [1, 2])?.mismatch
     == :targets([1, 1], [1])
-}
-
-test "a traversal that reaches one target twice is caught" {
-  twice = numbers.at(0).plus(numbers.items())
-  expect twice.check_traversal([[5]], [1, 2])?.mismatch == :targets([1, 2], [2, 2])
 }
 
 fn is_positive(number: Int) -> Bool { number > 0 }
@@ -79,31 +72,6 @@ test "a path whose each and update disagree is caught, even with no parts to wri
 }
 
 test "no samples give no counterexample" { expect Forgetful {}.check_traversal([], [1]) is none }
-
-test "a counterexample prints as steps to follow" {
-  found = traversal(all_of, with_sorted).check_traversal([[5, 6]], [1, 2]) else panic("missed")
-  expect "{found}" == """
-    broken law: you read back what you wrote
-      start with [5, 6]
-      write [2, 1]
-      expected the targets [2, 1]
-      found [1, 2]
-    """
-}
-
-fn words_in(line: Text) -> List<Text> { line.split_text(", ").map(word => Text(word)) }
-fn with_words(_line: Text, words: List<Text>) -> Text { words.join(", ") }
-
-test "a printed counterexample shows where each text begins and ends" {
-  found = traversal(words_in, with_words).check_traversal([""], ["x, y"]) else panic("missed")
-  expect "{found}" == """
-    broken law: you read back what you wrote
-      start with ""
-      write ["x, y"]
-      expected the targets ["x, y"]
-      found ["x", "y"]
-    """
-}
 
 fn armor_of(stats: Stats) -> Int { stats.armor }
 fn with_armor(stats: Stats, armor: Int) -> Stats { Stats { ..stats, armor } }

@@ -1,8 +1,9 @@
+// What `check_lens` reports of the usual mistakes in a lens.
 import optics { Counterexample, Lens, Traversal, identity, lens }
 import runtime
 import sim
 import tasks
-import ./game { Stats, World, health_lens, hero_lens, stats_lens }
+import ../game { Stats, World, health_lens, hero_lens, stats_lens }
 
 const sample = Stats { health: 9, armor: 2 }
 

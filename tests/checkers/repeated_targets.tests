@@ -1,7 +1,11 @@
 // Reaching one target twice is the likeliest mistake with `plus`.
-import optics { Counterexample, Traversal, identity }
+import optics { Counterexample, Traversal }
+import ./lists { is_odd, numbers }
 
-const numbers = identity<List<Int>>()
+test "a traversal that reaches one target twice is caught" {
+  twice = numbers.at(0).plus(numbers.items())
+  expect twice.check_traversal([[5]], [1, 2])?.mismatch == :targets([1, 2], [2, 2])
+}
 
 test "a repeat is caught where dealing out the parts gives both visits the same one" {
   twice = numbers.items().plus(numbers.items())
@@ -46,8 +50,6 @@ test "a repeat is caught if only the last sample part can show it" {
   twice = numbers.items().plus(numbers.items())
   expect twice.check_traversal([List.filled(5, 7)], [7, 7, 7, 7, 1])?.law == :read_back
 }
-
-fn is_odd(number: Int) -> Bool { number % 2 != 0 }
 
 test "a repeat is caught where its positions depend on the values" (list: List<Int>) {
   overlapping = numbers.items().filter(is_odd).plus(numbers.items())
