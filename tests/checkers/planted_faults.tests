@@ -1,34 +1,19 @@
-// Paths that are lawful but for one fault. A checker has to find it wherever it lies among the
-// samples, and report just the steps that lead to it.
-import optics { Counterexample, Lens, Prism, Traversal, traversal }
-
-data Board { cells: List<Int>, is_scarred: Bool = false }
-
-type Damage = garble(at: Size) | scar
-data Fault { before: List<Int>, written: List<Int>, damage: Damage }
-
-fn cells_of(board: Board) -> List<Int> { board.cells }
-
-fn with_cells(fault: Fault, board: Board, cells: List<Int>) -> Board {
-  var changed = Board { ..board, cells }
-  if board.cells == fault.before and cells == fault.written {
-    match fault.damage {
-      :garble(at) => changed.cells[at] = -1
-      :scar => changed.is_scarred = true
-    }
-  }
-
-  changed
-}
+// Paths that are lawful but for one particular call. A checker has to find it wherever it lies
+// among the samples, and report just the steps that lead to it.
+import optics { Counterexample, Lens, Prism, Traversal }
+import ./planting { Board, Damage, Fault, board_of, garbled }
 
 // No two have the same size, so a fault that's planted for one can't be reached from another.
-const boards: List<Board> =
-  [4, 0, 9, 1, 3, 2, 7].map(size => { Board { cells: List.filled_by(size, at => 100 + at) } })
+const boards: List<Board> = [4, 0, 9, 1, 3, 2, 7].map(size => board_of(size))
 
 const parts: List<Int> = [0, 1, 2, 3, 4, 5]
 
-fn check_with(fault: Fault) -> Counterexample<Board, Int>? {
-  traversal(cells_of, with_cells(fault, _, _)).check_traversal(boards, parts)
+fn check_with(
+  before: List<Int>,
+  written: List<Int>,
+  damage: Damage,
+) -> Counterexample<Board, Int>? {
+  Fault { trigger: :one_write(before, written), damage }.path().check_traversal(boards, parts)
 }
 
 // The writes that NOTES.md promises: each part everywhere, and the parts in turn from each start.
@@ -44,18 +29,17 @@ fn promised_writes(board: Board) -> List<List<Int>> {
 }
 
 test "with no fault in reach, nothing is reported" {
-  expect check_with(Fault { before: [100], written: [6], damage: :scar }) is none
+  expect check_with(before: [100], written: [6], damage: :scar) is none
 }
 
 test "a bad write-back is found in any sample" {
   for board in boards.filter(one => not one.cells.is_empty()) {
-    expect check_with(Fault { before: board.cells, written: board.cells, damage: :scar })
-      == Counterexample {
-        law: :write_back,
-        whole: board,
-        writes: [board.cells],
-        mismatch: :wholes(board, Board { ..board, is_scarred: true }),
-      }
+    expect check_with(before: board.cells, written: board.cells, damage: :scar) == Counterexample {
+      law: :write_back,
+      whole: board,
+      writes: [board.cells],
+      mismatch: :wholes(board, Board { ..board, is_scarred: true }),
+    }
   }
 }
 
@@ -63,14 +47,14 @@ test "a bad read-back is found in any sample, after any write, at any target" {
   for board in boards {
     for written in promised_writes(board) {
       for at in 0..written.size {
-        var garbled = copy written
-        garbled[at] = -1
-        expect check_with(Fault { before: board.cells, written, damage: :garble(at) })
+        var found = copy written
+        found[at] = garbled(written[at])
+        expect check_with(before: board.cells, written: written, damage: :garble(at))
           == Counterexample {
             law: :read_back,
             whole: board,
             writes: [written],
-            mismatch: :targets(written, garbled),
+            mismatch: :targets(written, found),
           }
       }
     }
@@ -81,13 +65,12 @@ test "a write that depends on an earlier one is found in any sample, for any two
   board = boards[each(0..boards.size)]
   for earlier in promised_writes(board) {
     for later in promised_writes(board) {
-      expect check_with(Fault { before: earlier, written: later, damage: :scar })
-        == Counterexample {
-          law: :last_write_wins,
-          whole: board,
-          writes: [earlier, later],
-          mismatch: :wholes(Board { cells: later }, Board { cells: later, is_scarred: true }),
-        }
+      expect check_with(before: earlier, written: later, damage: :scar) == Counterexample {
+        law: :last_write_wins,
+        whole: board,
+        writes: [earlier, later],
+        mismatch: :wholes(Board { cells: later }, Board { cells: later, is_scarred: true }),
+      }
     }
   }
 }
@@ -95,13 +78,12 @@ test "a write that depends on an earlier one is found in any sample, for any two
 test "a write that can't be undone is found in any sample, for any write" {
   for board in boards {
     for written in promised_writes(board) {
-      expect check_with(Fault { before: written, written: board.cells, damage: :scar })
-        == Counterexample {
-          law: :only_targets,
-          whole: board,
-          writes: [written, board.cells],
-          mismatch: :wholes(board, Board { ..board, is_scarred: true }),
-        }
+      expect check_with(before: written, written: board.cells, damage: :scar) == Counterexample {
+        law: :only_targets,
+        whole: board,
+        writes: [written, board.cells],
+        mismatch: :wholes(board, Board { ..board, is_scarred: true }),
+      }
     }
   }
 }
