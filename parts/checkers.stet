@@ -23,9 +23,7 @@ pub fn Traversal.check_traversal<Self: Traversal<Whole>, Whole: Owned + Copy>(
     found = check_reach(self, whole, same_part)
       else check_write_back(self, whole, same_whole)
       else check_writes(self, whole, parts, same_whole, same_part)
-      else check_partial_writes(self, whole, parts, same_part)
-      else check_mixed_writes(self, whole, parts, same_whole, same_part)
-      else check_kept_targets(self, whole, parts, same_whole, same_part)
+      else check_split_writes(self, whole, parts, same_whole, same_part)
     if found is not none { return found }
   }
 
@@ -164,101 +162,105 @@ internal fn check_writes<P: Traversal<Whole>, Whole: Owned + Copy>(
   none
 }
 
-// Writes each part to every other run of 1, 2, 4 and so on targets, and keeps the rest as they
-// were. Any two positions differ in some bit, so one of those writes changes one and keeps the
-// other. If both are really the same target, it can't be read back. `check_kept_targets` would find
-// that too, but callers get this counterexample ahead of a mixed write's or an undo's.
-internal fn check_partial_writes<P: Traversal<Whole>, Whole: Owned + Copy>(
+// A write that splits the targets into two halves, and treats those differently. A half that isn't
+// given a part keeps its values.
+internal type Split<Part: Owned + Copy> =
+  | change_first(read Part)
+  | change_second(read Part)
+  | change_both(read Part, read Part)
+
+// Returns the part to write to each target.
+internal fn Split.at_bit(self, bit: Int, original: [Part]) -> List<Part> {
+  require 0 <= bit < 64
+
+  match self {
+    :change_first(part) => map_halves(original, bit, _ => part, kept => kept)
+    :change_second(part) => map_halves(original, bit, kept => kept, _ => part)
+    :change_both(first, second) => map_halves(original, bit, _ => first, _ => second)
+  }
+}
+
+// A target is in the second half if its position has the bit set. For any two targets, some bit
+// puts the earlier in the first half and the later in the second, so log n writes cover every pair.
+fn map_halves<Part: Owned + Copy>(
+  targets: [Part],
+  bit: Int,
+  in_first: fn(Part) -> Part,
+  in_second: fn(Part) -> Part,
+) -> List<Part> {
+  require 0 <= bit < 64
+
+  List.filled_by(targets.size, at => {
+    if ((at >> bit) & 1) == 1 { in_second(targets[at]) } else { in_first(targets[at]) }
+  })
+}
+
+// How far a write is followed.
+internal type Trial = read_back | read_back_and_undo
+
+// Tries the writes that treat two targets differently. Their order decides which counterexample a
+// caller gets, so it has to stay.
+internal fn check_split_writes<P: Traversal<Whole>, Whole: Owned + Copy>(
   path: P,
   whole: Whole,
   parts: [P.Part],
+  same_whole: fn(Whole, Whole) -> Bool,
   same_part: fn(P.Part, P.Part) -> Bool,
 ) -> Counterexample<Whole, P.Part>? {
   original = path.targets(whole)
   if original.size < 2 { return none }
+
+  // One target is kept and a later one changes, which can't be read back if they're really the
+  // same. The last loop would find that too, but it's reported ahead of the other faults.
   for part in parts {
-    for bit in 0..(original.size - 1).bit_width() {
-      written = partial_write(original, part, bit, digit: 1)
-      found = check_read_back(path, whole, written, write(path, whole, written), same_part)
+    splits = [Split<P.Part>.change_second(part)]
+    found = check_splits(path, whole, original, splits, :read_back, same_whole, same_part)
+    if found is not none { return found }
+  }
+
+  // Two targets get two parts. `check_writes` has already given them both the same one.
+  for first, first_part in parts {
+    for second, second_part in parts {
+      if first == second { continue }
+      splits = [Split<P.Part>.change_both(first_part, second_part)]
+      found =
+        check_splits(path, whole, original, splits, :read_back_and_undo, same_whole, same_part)
       if found is not none { return found }
     }
   }
 
-  none
-}
-
-// Puts `part` at each position whose bit is `digit`.
-internal fn partial_write<Part: Owned + Copy>(
-  original: [Part],
-  part: Part,
-  bit: Int,
-  digit: Int,
-) -> List<Part> {
-  require 0 <= bit < 64
-
-  List.filled_by(original.size, at => if ((at >> bit) & 1) == digit { part } else { original[at] })
-}
-
-// Writes two parts in alternating runs of 1, 2, 4 and so on targets, for every two parts in both
-// orders. Any two positions differ in some bit, so one of those writes gives them one part each.
-// `check_writes` has already given them both the same part.
-internal fn check_mixed_writes<P: Traversal<Whole>, Whole: Owned + Copy>(
-  path: P,
-  whole: Whole,
-  parts: [P.Part],
-  same_whole: fn(Whole, Whole) -> Bool,
-  same_part: fn(P.Part, P.Part) -> Bool,
-) -> Counterexample<Whole, P.Part>? {
-  original = path.targets(whole)
-  if original.size < 2 { return none }
-  for first, if_clear in parts {
-    for second, if_set in parts {
-      if first == second { continue }
-      for bit in 0..(original.size - 1).bit_width() {
-        written = mixed_write(original.size, if_clear, if_set, bit)
-        changed = write(path, whole, written)
-        found = check_read_back(path, whole, written, changed, same_part)
-          else check_undo(path, whole, original, written, changed, same_whole)
-        if found is not none { return found }
-      }
-    }
+  // Either of two targets changes, and the other is kept.
+  for part in parts {
+    splits = [Split<P.Part>.change_first(part), :change_second(part)]
+    found = check_splits(path, whole, original, splits, :read_back_and_undo, same_whole, same_part)
+    if found is not none { return found }
   }
 
   none
 }
 
-// Chooses each position's part by whether it has the bit set.
-internal fn mixed_write<Part: Owned + Copy>(
-  target_count: Size,
-  if_clear: Part,
-  if_set: Part,
-  bit: Int,
-) -> List<Part> {
-  require 0 <= bit < 64
-
-  List.filled_by(target_count, at => if ((at >> bit) & 1) == 1 { if_set } else { if_clear })
-}
-
-// Reads back and undoes each partial write, and its opposite. So for any two targets, one of these
-// changes the first and keeps the second, and another keeps the first and changes the second.
-internal fn check_kept_targets<P: Traversal<Whole>, Whole: Owned + Copy>(
+// Tries all the splits at each bit in turn. The targets of `whole` are `original`.
+internal fn check_splits<P: Traversal<Whole>, Whole: Owned + Copy>(
   path: P,
   whole: Whole,
-  parts: [P.Part],
+  original: List<P.Part>,
+  splits: [Split<P.Part>],
+  trial: Trial,
   same_whole: fn(Whole, Whole) -> Bool,
   same_part: fn(P.Part, P.Part) -> Bool,
 ) -> Counterexample<Whole, P.Part>? {
-  original = path.targets(whole)
-  if original.size < 2 { return none }
-  for part in parts {
-    for bit in 0..(original.size - 1).bit_width() {
-      for digit in 0..2 {
-        written = partial_write(original, part, bit, digit)
-        changed = write(path, whole, written)
-        found = check_read_back(path, whole, written, changed, same_part)
-          else check_undo(path, whole, original, written, changed, same_whole)
-        if found is not none { return found }
+  require original.size >= 2
+
+  for bit in 0..(original.size - 1).bit_width() {
+    for split in splits {
+      written = split.at_bit(bit, original)
+      changed = write(path, whole, written)
+      found = check_read_back(path, whole, written, changed, same_part) else match trial {
+        :read_back => none
+        :read_back_and_undo => check_undo(path, whole, original, written, changed, same_whole)
       }
+
+      if found is not none { return found }
     }
   }
 

@@ -55,13 +55,12 @@ proof fn a_fault_at_two_targets_is_caught(
       verdict is not none
     }
   } else {
-    // So does the mixed write for the highest bit in which the positions differ.
+    // So does the split at the highest bit in which the positions differ.
     spec bit = (pair.first ^ pair.second).bit_width() - 1
+    spec split = optics.Split<Int>.change_both(pair.first_part, pair.second_part)
     a_bit_differs(pair.first, pair.second, original.size - 1)
 
-    prove if optics.mixed_write(
-      original.size, pair.first_part, pair.second_part, bit,
-    ) returns written
+    prove if split.at_bit(bit, original) returns written
         and optics.write(path, whole, written) returns changed
         and optics.check_read_back(path, whole, written, changed, given.same_part) returns none
         and optics.check_undo(
@@ -70,7 +69,7 @@ proof fn a_fault_at_two_targets_is_caught(
       verdict is not none
     }
 
-    prove if optics.check_mixed_writes(
+    prove if optics.check_split_writes(
       path, whole, given.parts, given.same_whole, given.same_part,
     ) returns verdict {
       verdict is not none
@@ -179,21 +178,7 @@ pub proof fn check_traversal_reports_real_faults(given: Samples, path: InnerTrav
   }
 
   prove every whole in given.wholes {
-    if optics.check_partial_writes(path, whole, given.parts, given.same_part) returns some(fault) {
-      given.is_real_for_traversal(path, fault)
-    }
-  }
-
-  prove every whole in given.wholes {
-    if optics.check_mixed_writes(
-      path, whole, given.parts, given.same_whole, given.same_part,
-    ) returns some(fault) {
-      given.is_real_for_traversal(path, fault)
-    }
-  }
-
-  prove every whole in given.wholes {
-    if optics.check_kept_targets(
+    if optics.check_split_writes(
       path, whole, given.parts, given.same_whole, given.same_part,
     ) returns some(fault) {
       given.is_real_for_traversal(path, fault)

@@ -237,19 +237,22 @@ proof fn a_repeat_is_caught(path: any Traversal<Row> of Int, repeat: Repeat) {
   require repeat.is_in(path)
   claim if path.check_traversal(repeat.wholes, repeat.parts) returns verdict { verdict is not none }
 
-  // The partial write for the highest bit in which the positions differ can't be read back.
+  // The split at the highest bit in which the positions differ can't be read back.
   spec whole = repeat.whole
   spec original = path.targets(whole)
   spec bit = (repeat.first ^ repeat.second).bit_width() - 1
+  spec split = optics.Split<Int>.change_second(repeat.part)
   a_bit_differs(repeat.first, repeat.second, original.size - 1)
 
-  prove if optics.partial_write(original, repeat.part, bit, 1) returns written
+  prove if split.at_bit(bit, original) returns written
       and optics.write(path, whole, written) returns changed
       and optics.check_read_back(path, whole, written, changed, optics.equal) returns verdict {
     verdict is not none
   }
 
-  prove if optics.check_partial_writes(path, whole, repeat.parts, optics.equal) returns verdict {
+  prove if optics.check_split_writes(
+    path, whole, repeat.parts, optics.equal, optics.equal,
+  ) returns verdict {
     verdict is not none
   }
 }

@@ -50,10 +50,15 @@ proof fn a_fault_at_a_kept_target_is_caught(
   spec first = min(pair.changed, pair.kept)
   spec second = max(pair.changed, pair.kept)
   spec bit = (first ^ second).bit_width() - 1
-  spec digit = if pair.changed < pair.kept { 0 } else { 1 }
+  spec split = if pair.changed < pair.kept {
+    optics.Split<Int>.change_first(pair.part)
+  } else {
+    optics.Split<Int>.change_second(pair.part)
+  }
+
   a_bit_differs(first, second, original.size - 1)
 
-  prove if optics.partial_write(original, pair.part, bit, digit) returns written
+  prove if split.at_bit(bit, original) returns written
       and optics.write(path, whole, written) returns changed
       and optics.check_read_back(path, whole, written, changed, given.same_part) returns none
       and optics.check_undo(
@@ -62,7 +67,7 @@ proof fn a_fault_at_a_kept_target_is_caught(
     verdict is not none
   }
 
-  prove if optics.check_kept_targets(
+  prove if optics.check_split_writes(
     path, whole, given.parts, given.same_whole, given.same_part,
   ) returns verdict {
     verdict is not none
