@@ -13,6 +13,9 @@ part parts/joining
 part parts/collections
 part parts/wrappers
 part parts/trees
+part parts/anywhere
+part parts/scopes
+part parts/until_done
 part parts/counterexamples
 part parts/checkers
 
