@@ -27,19 +27,29 @@ pub fn Traversal.rewrite_until_done<Self: Traversal<Node> of Node, Node: Owned +
 
   var changed = root, used = 0
   match order {
-    :children_first => @finish_in_place(edit changed, edit used, limit, rule)
+    :children_first => @walk_children_first(edit changed, edit used, limit, rule)
     :top_down => {
       // The second walk would finish the tree by itself. But going back to parents could then use
       // up the limit, or fail, before the rule has seen the rest of the tree.
-      @walk_down(edit changed, edit used, limit, rule)
-      @finish_top_down(edit changed, edit used, limit, rule, are_children_done: used == 0)
+      @first_walk_down(edit changed, edit used, limit, rule)
+
+      // A walk that replaced nothing still rebuilt the root, through `update`, after the rule saw
+      // it. An unlawful path may have changed it then, so the claim above needs it tried once more.
+      if used == 0 {
+        replacement = rule(changed) else return changed
+        count_replacement(edit used, limit)
+        changed = replacement
+      }
+
+      @second_walk_down(edit changed, edit used, limit, rule)
     }
   }
 
   changed
 }
 
-fn Traversal.finish_in_place<Self: Traversal<Node> of Node, Node: Owned + Copy, E>(
+// Finishes a node's children, and then tries the rule on it. A replacement starts that again.
+fn Traversal.walk_children_first<Self: Traversal<Node> of Node, Node: Owned + Copy, E>(
   self,
   edit node: Node,
   edit used: Int,
@@ -50,15 +60,16 @@ fn Traversal.finish_in_place<Self: Traversal<Node> of Node, Node: Owned + Copy, 
 
   // This is a loop so that a rule that goes round in circles doesn't use up the stack.
   loop {
-    @update(edit node, (edit child) => @finish_in_place(edit child, edit used, limit, rule))
+    @update(edit node, (edit child) => @walk_children_first(edit child, edit used, limit, rule))
     replacement = rule(node) else return
     count_replacement(edit used, limit)
     node = replacement
   }
 }
 
-// Never goes back to a node, so a change to its children may leave it with a replacement.
-fn Traversal.walk_down<Self: Traversal<Node> of Node, Node: Owned + Copy, E>(
+// Tries the rule on a node until it has no replacement, and then goes on to its children. It never
+// goes back to the node, so a change to them may leave it with one.
+fn Traversal.first_walk_down<Self: Traversal<Node> of Node, Node: Owned + Copy, E>(
   self,
   edit node: Node,
   edit used: Int,
@@ -70,29 +81,28 @@ fn Traversal.walk_down<Self: Traversal<Node> of Node, Node: Owned + Copy, E>(
     node = replacement
   }
 
-  @update(edit node, (edit child) => @walk_down(edit child, edit used, limit, rule))
+  @update(edit node, (edit child) => @first_walk_down(edit child, edit used, limit, rule))
 }
 
-// Like `walk_down`, but tries a node again after its children. Repeating `walk_down` instead could
-// take a whole walk for each level of the tree.
-fn Traversal.finish_top_down<Self: Traversal<Node> of Node, Node: Owned + Copy, E>(
+// Like `first_walk_down`, but tries a node again after its children. Repeating `first_walk_down`
+// instead could take a whole walk for each level of the tree.
+fn Traversal.second_walk_down<Self: Traversal<Node> of Node, Node: Owned + Copy, E>(
   self,
   edit node: Node,
   edit used: Int,
   limit: Int,
   rule: fn(Node) -> Node? fails E,
-  are_children_done: Bool = false,
 ) fails E | TooManyRewrites {
   claim if succeeds { rule(node) is none }
 
-  var must_descend = not are_children_done
+  var must_descend = true
   loop {
     if rule(node) is some(replacement) {
       count_replacement(edit used, limit)
       node = replacement
       must_descend = true
     } else if must_descend {
-      @update(edit node, (edit child) => @finish_top_down(edit child, edit used, limit, rule))
+      @update(edit node, (edit child) => @second_walk_down(edit child, edit used, limit, rule))
       must_descend = false
     } else {
       return
