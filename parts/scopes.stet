@@ -57,26 +57,46 @@ fn Traversal.rewrite_in_scope_in_place<Self: Traversal<Node> of Node, Node: Owne
   // These all come first, or the parent would have to be copied to show it as it was. Any Descent
   // takes the room of a Scope, which may be a large array, so a child that inherits isn't listed.
   child_count = @count(node)
-  var descents = List<(Int, Descent<Scope>)>()
+  var listed = List<(Int, Descent<Scope>)>()
   for position in 0..child_count {
     descent = scope_of(scope, node, position)
-    if descent is not :inherit { descents.push((position, descent)) }
+    if descent is not :inherit { listed.push((position, descent)) }
   }
 
-  var position = 0, next = 0
+  var descents = DescentReader { child_count, listed }
   @update(edit node, (edit child) => {
-    if position >= child_count { panic("a path's update reached more children than each") }
-    position += 1
-    child_scope = if descents.get(next) is some((at, descent)) and at == position - 1 {
-      next += 1
-      :enter(own) = descent else return
-      own
-    } else {
-      scope
+    child_scope = match descents.next() {
+      some(:enter(own)) => own
+      some(:inherit) | none => scope
+      some(:skip) => return
     }
 
     @rewrite_in_scope_in_place(edit child, child_scope, scope_of, rule)
   })
 
   node = rule(node, scope) else return
+}
+
+// Goes through a node's children in order, and finds each one's Descent in a list that may leave
+// some of them out.
+type DescentReader<Scope: Owned> {
+  child_count: Int,
+  next_child: Int = 0,
+
+  // Each Descent comes with its child's position. Cutting those that have been read off this slice
+  // would save the index, but doubles the stack that each level of a tree takes.
+  listed: [(Int, Descent<Scope>)],
+  next_listed: Int = 0,
+}
+
+// Moves past the next child, and returns its Descent if it's listed.
+fn DescentReader.next(edit self) -> read Descent<Scope>? {
+  position = @next_child
+  if position >= @child_count { panic("a path's update reached more children than each") }
+  @next_child += 1
+
+  (listed_position, descent) = try @listed.get(@next_listed)
+  if listed_position != position { return none }
+  @next_listed += 1
+  descent
 }
