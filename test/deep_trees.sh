@@ -1,5 +1,5 @@
 #!/bin/sh
 set -eu
 
-stet build tests/deep_trees.stet -o tmp/deep_trees
+stet build tests/trees/deep_trees.stet -o tmp/deep_trees
 tmp/deep_trees

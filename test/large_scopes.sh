@@ -1,5 +1,5 @@
 #!/bin/sh
 set -eu
 
-stet build tests/large_scopes.stet -o tmp/large_scopes
+stet build tests/trees/large_scopes.stet -o tmp/large_scopes
 tmp/large_scopes

@@ -6,7 +6,7 @@ import ./game {
 }
 
 // The targets have to be positive, and all different.
-fn expect_walk<P: Traversal<Whole> of Int, Whole: Owned + Copy + Equal>(
+fn expect_reached<P: Traversal<Whole> of Int, Whole: Owned + Copy + Equal>(
   path: P,
   whole: Whole,
   targets: List<Int>,
@@ -40,48 +40,48 @@ fn note(edit seen: List<Int>, target: Int, refused: Int) {
 const numbers = identity<List<Int>>()
 const coins = identity<Map<Text, Int>>()
 
-test "a path made from functions walks its targets" {
-  expect_walk(health_lens, Stats { health: 9, armor: 2 }, [9])
-  expect_walk(gold_prism, Loot.gold(4), [4])
+test "a path made from functions reaches its targets" {
+  expect_reached(health_lens, Stats { health: 9, armor: 2 }, [9])
+  expect_reached(gold_prism, Loot.gold(4), [4])
 
   world = World {
     hero: fighter("Ann", 9),
     enemies: [3, 1, 2].map(health => fighter("Rat", health)),
   }
 
-  expect_walk(each_enemy.then(stats_lens).then(health_lens), world, [3, 1, 2])
+  expect_reached(each_enemy.then(stats_lens).then(health_lens), world, [3, 1, 2])
 }
 
-test "a step into a List walks its targets" {
+test "a step into a List reaches its targets" {
   list: List<Int> = [3, 1, 2]
-  expect_walk(numbers.items(), list, [3, 1, 2])
-  expect_walk(numbers.items(), List<Int>(), [])
-  expect_walk(numbers.at(1), list, [1])
+  expect_reached(numbers.items(), list, [3, 1, 2])
+  expect_reached(numbers.items(), List<Int>(), [])
+  expect_reached(numbers.at(1), list, [1])
 }
 
-test "a step into a Map walks its targets" {
+test "a step into a Map reaches its targets" {
   map = Map<Text, Int>.of_pairs([("c", 3), ("a", 1), ("b", 2)])
-  expect_walk(coins.values(), map, [3, 1, 2])
-  expect_walk(coins.key("a"), map, [1])
-  expect_walk(coins.key("z"), map, [])
-  expect_walk(coins.entry("a").present(), map, [1])
-  expect_walk(coins.entry("z").present(), map, [])
+  expect_reached(coins.values(), map, [3, 1, 2])
+  expect_reached(coins.key("a"), map, [1])
+  expect_reached(coins.key("z"), map, [])
+  expect_reached(coins.entry("a").present(), map, [1])
+  expect_reached(coins.entry("z").present(), map, [])
 }
 
-test "a step into a wrapper walks its target" {
-  expect_walk(identity<Int>(), 4, [4])
-  expect_walk(identity<Int?>().present(), some(4), [4])
-  expect_walk(identity<(Int, Int)>().left(), (4, 5), [4])
-  expect_walk(identity<(Int, Int)>().right(), (4, 5), [5])
-  expect_walk(identity<Frozen<Int>>().frozen(), Frozen.of(4), [4])
+test "a step into a wrapper reaches its target" {
+  expect_reached(identity<Int>(), 4, [4])
+  expect_reached(identity<Int?>().present(), some(4), [4])
+  expect_reached(identity<(Int, Int)>().left(), (4, 5), [4])
+  expect_reached(identity<(Int, Int)>().right(), (4, 5), [5])
+  expect_reached(identity<Frozen<Int>>().frozen(), Frozen.of(4), [4])
 }
 
 fn is_odd(number: Int) -> Bool { number % 2 != 0 }
 
-test "plus and filter walk their targets" {
+test "plus and filter reach their targets" {
   list: List<Int> = [2, 3, 4, 1, 5]
-  expect_walk(numbers.at(3).plus(numbers.at(0)).plus(numbers.at(2)), list, [1, 2, 4])
-  expect_walk(numbers.items().filter(is_odd), list, [3, 1, 5])
+  expect_reached(numbers.at(3).plus(numbers.at(0)).plus(numbers.at(2)), list, [1, 2, 4])
+  expect_reached(numbers.items().filter(is_odd), list, [3, 1, 5])
 }
 
 fn is_odd_and_not_zero(number: Int) -> Bool {

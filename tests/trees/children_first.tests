@@ -1,3 +1,4 @@
+// `rewrite_until_done` in its default order, with children first.
 import optics { TooManyRewrites, Traversal }
 import ./terms {
   Children, Term, a, b, c, chain_of_sums, children, children_of, d, terms_with, with_children, x, y,

@@ -1,7 +1,8 @@
+// `each_node_in_scope` and `rewrite_in_scope`. inherited_scopes.tests adds `:inherit`.
 import optics { Descent, Traversal, traversal }
 import sim
 import tasks
-import ./game { Refused }
+import ../game { Refused }
 import ./terms {
   Children, Term, a, b, c, chain_of_sums, children, children_of, with_children, x, y,
 }

@@ -53,27 +53,27 @@ fn Log.tried_within(edit self, limit: Int, term: Term) -> Term? {
   replacement
 }
 
-// The walk as the ticket words it.
-fn Log.walked(edit self, limit: Int, term: Term) -> Term {
-  if @tried_within(limit, term) is some(replacement) { return @walked(limit, replacement) }
-  with_children(term, children_of(term).map(child => @walked(limit, child)))
+// The first walk as README.md words it.
+fn Log.first_walk(edit self, limit: Int, term: Term) -> Term {
+  if @tried_within(limit, term) is some(replacement) { return @first_walk(limit, replacement) }
+  with_children(term, children_of(term).map(child => @first_walk(limit, child)))
 }
 
 // The second walk as README.md words it.
-fn Log.finished(edit self, limit: Int, term: Term) -> Term {
-  if @tried_within(limit, term) is some(replacement) { return @finished(limit, replacement) }
-  rebuilt = with_children(term, children_of(term).map(child => @finished(limit, child)))
-  @finished(limit, @tried_within(limit, rebuilt) else return rebuilt)
+fn Log.second_walk(edit self, limit: Int, term: Term) -> Term {
+  if @tried_within(limit, term) is some(replacement) { return @second_walk(limit, replacement) }
+  rebuilt = with_children(term, children_of(term).map(child => @second_walk(limit, child)))
+  @second_walk(limit, @tried_within(limit, rebuilt) else return rebuilt)
 }
 
 fn expect_plain_walks(path: any Traversal<Term> of Term, root: Term, rules: [Rule], limit: Int) {
   var real = Log { rules }, plain = Log { rules }
   done = outcome_of(() => path.rewrite_until_done(root, limit, term => real.tried(term), :top_down))
-  walked = outcome_of(() => plain.walked(limit, root))
+  walked = outcome_of(() => plain.first_walk(limit, root))
   expect real.shown.first_items(plain.shown.size) == plain.shown
 
   if walked is :tree(tree) and not is_done(rules, tree) {
-    expect done == outcome_of(() => plain.finished(limit, tree))
+    expect done == outcome_of(() => plain.second_walk(limit, tree))
     expect real.shown == plain.shown
   } else {
     expect done == walked

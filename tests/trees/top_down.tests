@@ -1,3 +1,4 @@
+// Examples of `rewrite_until_done` from the top down. top_down_model.tests generates more.
 import optics { RewriteOrder, TooManyRewrites, Traversal }
 import ./terms { Children, Term, a, b, c, chain_of_sums, children, x, y }
 

@@ -1,5 +1,6 @@
+// `anywhere`, the path to targets at any depth.
 import optics { Traversal, identity, prism, traversal }
-import ./game { Refused }
+import ../game { Refused }
 import ./terms {
   Children, Term, a, b, c, chain_of_sums, children, children_of, d, terms_with, variable,
   with_children, x, y,

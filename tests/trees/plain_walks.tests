@@ -1,5 +1,6 @@
+// `each_node` and `rewrite`, which go over a tree once.
 import optics { Traversal, traversal }
-import ./game { Refused }
+import ../game { Refused }
 
 type Term = number(u8) | negate(Term) | add(Term, Term)
 
