@@ -7,7 +7,7 @@ const size = 1_000_000
 const time_limit = 5s
 
 // Reads and writes each item of the path's targets, in every way, and says if that was quick.
-fn is_quick<P: Traversal<Whole> of List<Int>, Whole: Owned + Copy>(
+fn edits_are_quick<P: Traversal<Whole> of List<Int>, Whole: Owned + Copy>(
   step: Str,
   path: P,
   take whole: Whole,
@@ -43,18 +43,18 @@ fn main() -> u8 {
   into_pair = identity<(List<Int>, List<Int>)>()
 
   verdicts = [
-    is_quick("identity", identity<List<Int>>(), list),
-    is_quick("items", into_rows.items(), rows),
-    is_quick("at", into_rows.at(1), rows),
-    is_quick("plus", into_rows.at(0).plus(into_rows.at(1)), rows),
-    is_quick("filter", into_rows.items().filter(has_items), rows),
-    is_quick("values", into_map.values(), map),
-    is_quick("key", into_map.key(0), map),
-    is_quick("entry", into_map.entry(0).present(), map),
-    is_quick("present", identity<List<Int>?>().present(), some(list)),
-    is_quick("left", into_pair.left(), (list, list)),
-    is_quick("right", into_pair.right(), (list, list)),
-    is_quick("frozen", identity<Frozen<List<Int>>>().frozen(), Frozen.of(list)),
+    edits_are_quick("identity", identity<List<Int>>(), list),
+    edits_are_quick("items", into_rows.items(), rows),
+    edits_are_quick("at", into_rows.at(1), rows),
+    edits_are_quick("plus", into_rows.at(0).plus(into_rows.at(1)), rows),
+    edits_are_quick("filter", into_rows.items().filter(has_items), rows),
+    edits_are_quick("values", into_map.values(), map),
+    edits_are_quick("key", into_map.key(0), map),
+    edits_are_quick("entry", into_map.entry(0).present(), map),
+    edits_are_quick("present", identity<List<Int>?>().present(), some(list)),
+    edits_are_quick("left", into_pair.left(), (list, list)),
+    edits_are_quick("right", into_pair.right(), (list, list)),
+    edits_are_quick("frozen", identity<Frozen<List<Int>>>().frozen(), Frozen.of(list)),
   ]
 
   if verdicts.has(false) { 1 } else { 0 }

@@ -1,5 +1,6 @@
 // `rewrite_until_done` in its default order, with children first.
 import optics { TooManyRewrites, Traversal }
+import ./rules { Problem, summed, swapped }
 import ./terms {
   Children, Term, a, b, c, chain_of_sums, children, children_of, d, terms_with, with_children, x, y,
 }
@@ -20,13 +21,6 @@ test "a product is multiplied out with exactly the limit, and not with less" {
   expect children.rewrite_until_done(product, 2, multiplied_out) fails TooManyRewrites { limit: 2 }
   expect "{product}" == "(a + b) * (c + d)"
   expect children.rewrite_until_done(:add(a, b), 0, multiplied_out) == :add(a, b)
-}
-
-type Problem { message: Text }
-
-fn swapped(term: Term) -> Term? {
-  if term == y { fail Problem { message: "unknown y" } }
-  if term is :add(left, right) { :add(right, left) } else { none }
 }
 
 test "a rule that goes round in circles reaches the limit, even if it changes nothing" {
@@ -124,11 +118,6 @@ test "so it does on every term with three operators, at every small limit" {
   for term in terms_with(3) {
     expect_plain_finish(Children {}, term, [:multiply_out, :associate, :drop_let], limit)
   }
-}
-
-fn summed(term: Term) -> Term? {
-  if term is :add(:number(left), :number(right)) { return :number(left + right) }
-  if term is :variable("x") { :number(1) } else { none }
 }
 
 test "it reaches 10,000 levels, and the limit counts the whole tree" {

@@ -1,20 +1,9 @@
 // The passes over a whole tree handle 10,000 levels, in time that follows the nodes that they
 // reach. test/deep_trees.sh builds and runs this, since the limit is for an optimized program.
 import optics { Descent, RewriteOrder, TooManyRewrites, Traversal, identity }
+import ./rules { deeper, one_for_x, summed }
 import ./terms { Children, Term, chain_of_sums, variable }
-
-const time_limit = 1s
-
-// Says if a pass gave the right answer quickly.
-fn is_quick(pass: Str, is_right: fn() -> Bool) -> Bool {
-  start = Clock.monotonic()
-  if not is_right() { panic("a pass gave a wrong answer") }
-  elapsed = Clock.monotonic() - start
-  Log.line("{pass} took {elapsed}")
-  elapsed < time_limit
-}
-
-fn deeper(depth: Int, _parent: Term, _position: Int) -> Descent<Int> { :enter(depth + 1) }
+import ./timing { is_quick }
 
 fn visited_depth(term: Term) -> Int {
   var deepest = 0
@@ -32,17 +21,8 @@ fn rewritten_depth(term: Term) -> Int {
   deepest
 }
 
-fn summed(term: Term) -> Term? {
-  if term is :add(:number(left), :number(right)) { return :number(left + right) }
-  if term is :variable("x") { :number(1) } else { none }
-}
-
 fn total(term: Term, limit: Int, order: RewriteOrder = :children_first) -> Term? {
   some(Children {}.rewrite_until_done(term, limit, summed, order)) catch TooManyRewrites { none }
-}
-
-fn one_for_x(term: Term) -> Term? {
-  if term is :variable("x") { :number(1) } else { none }
 }
 
 fn ones_from_the_top(term: Term, limit: Int) -> Int? {

@@ -1,9 +1,9 @@
 // A scope that's passed down unchanged isn't copied for each child. test/large_scopes.sh builds and
 // runs this, since the limit is for an optimized program.
 import optics { Descent, Traversal }
+import ./timing { is_quick }
 
 const size = 10_000
-const time_limit = 1s
 
 type Node = group(List<Node>) | named(Text) | number(Int)
 
@@ -28,15 +28,6 @@ fn passed_down(_names: Set<Text>, _parent: Node, _position: Int) -> Descent<Set<
 
 fn resolved(node: Node, names: Set<Text>) -> Node? {
   if node is :named(name) and names.has(name) { :number(names.size) } else { none }
-}
-
-// Says if a pass gave the right answer quickly.
-fn is_quick(pass: Str, is_right: fn() -> Bool) -> Bool {
-  start = Clock.monotonic()
-  if not is_right() { panic("a pass gave a wrong answer") }
-  elapsed = Clock.monotonic() - start
-  Log.line("{pass} took {elapsed}")
-  elapsed < time_limit
 }
 
 // Each level has the same number of leaves, and then the level below it.

@@ -3,6 +3,7 @@ import optics { Descent, Traversal, traversal }
 import sim
 import tasks
 import ../game { Refused }
+import ./rules { deeper }
 import ./terms {
   Children, Term, a, b, c, chain_of_sums, children, children_of, with_children, x, y,
 }
@@ -145,8 +146,6 @@ test "the siblings of skipped children keep their positions" {
 fn unless_in(_scope: Int, _parent: Folder, position: Int, skipped_bits: Int) -> Descent<Int> {
   if ((skipped_bits >> position) & 1) == 1 { :skip } else { :enter(position) }
 }
-
-fn deeper(depth: Int, _parent: Term, _position: Int) -> Descent<Int> { :enter(depth + 1) }
 
 fn refuse_b(edit seen: List<Text>, term: Term, depth: Int) -> Term? {
   seen.push("{term}")

@@ -1,13 +1,12 @@
 // Examples of `rewrite_until_done` from the top down. top_down_model.tests generates more.
 import optics { RewriteOrder, TooManyRewrites, Traversal }
+import ./rules { Problem, one_for_x, swapped }
 import ./terms { Children, Term, a, b, c, chain_of_sums, children, x, y }
 
 const zero = Term.number(0)
 const one = Term.number(1)
 const two = Term.number(2)
 const three = Term.number(3)
-
-type Problem { message: Text }
 
 fn simplified(term: Term) -> Term? {
   match term {
@@ -102,17 +101,8 @@ test "a child that's copied before it's rewritten counts once for each copy" {
   expect outcome(term, 2, doubled, :children_first) == "(a + a) + (a + a)"
 }
 
-fn swapped(term: Term) -> Term? {
-  if term == y { fail Problem { message: "unknown y" } }
-  if term is :add(left, right) { :add(right, left) } else { none }
-}
-
 test "a rule that goes round in circles reaches the limit, and never the children" {
   expect outcome(:add(a, y), 1_000_000, swapped) == "over 1000000"
-}
-
-fn one_for_x(term: Term) -> Term? {
-  if term is :variable("x") { one } else { none }
 }
 
 test "it reaches 10,000 levels" {
