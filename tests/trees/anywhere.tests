@@ -128,7 +128,7 @@ data Reach { add: List<Int>, multiply: List<Int>, let: List<Int> }
 
 fn Reach.positions(self, term: Term) -> List<Int> {
   match term {
-    :number(_) | :variable(_) => []
+    :number(_) | :variable(_) | :negate(_) => []
     :add(_, _) => @add
     :multiply(_, _) => @multiply
     :let(_, _, _) => @let

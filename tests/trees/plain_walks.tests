@@ -1,53 +1,7 @@
 // `each_node` and `rewrite`, which go over a tree once.
-import optics { Traversal, traversal }
+import optics { Traversal }
 import ../game { Refused }
-
-type Term = number(u8) | negate(Term) | add(Term, Term)
-
-fn children_of(term: Term) -> List<Term> {
-  match term {
-    :number(_) => []
-    :negate(operand) => [operand]
-    :add(left, right) => [left, right]
-  }
-}
-
-fn with_children(term: Term, parts: List<Term>) -> Term {
-  match term {
-    :number(_) => term
-    :negate(_) => :negate(parts[0])
-    :add(_, _) => :add(parts[0], parts[1])
-  }
-}
-
-const children = traversal(children_of, with_children)
-
-// The same path, which copies nothing.
-data Children {}
-
-Children is Traversal<Term> {
-  fn each<E>(self, term: Term, visit: fn(Term) fails E) fails E {
-    match term {
-      :number(_) => {}
-      :negate(operand) => visit(operand)
-      :add(left, right) => {
-        visit(left)
-        visit(right)
-      }
-    }
-  }
-
-  fn update<E>(self, edit term: Term, change: fn(edit Term) fails E) fails E {
-    match edit term {
-      :number(_) => {}
-      :negate(operand) => change(edit operand)
-      :add(left, right) => {
-        change(edit left)
-        change(edit right)
-      }
-    }
-  }
-}
+import ./terms { Children, Term, children, children_of, with_children, with_known_leaves }
 
 fn simplified(term: Term) -> Term? {
   match term {
@@ -57,16 +11,12 @@ fn simplified(term: Term) -> Term? {
 }
 
 fn plainly_simplified(term: Term) -> Term {
-  rebuilt: Term = match term {
-    :number(_) => term
-    :negate(operand) => :negate(plainly_simplified(operand))
-    :add(left, right) => :add(plainly_simplified(left), plainly_simplified(right))
-  }
-
+  rebuilt = with_children(term, children_of(term).map(plainly_simplified))
   simplified(rebuilt) else rebuilt
 }
 
-test "rewrite agrees with a plain recursion" (term: Term) {
+test "rewrite agrees with a plain recursion" (generated: Term) {
+  term = each(generated, with_known_leaves(generated))
   expect children.rewrite(term, simplified) == plainly_simplified(term)
   expect Children {}.rewrite(term, simplified) == plainly_simplified(term)
 }

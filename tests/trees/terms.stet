@@ -4,6 +4,7 @@ import optics { Traversal, prism, traversal }
 pub type Term =
   | number(Int)
   | variable(Text)
+  | negate(Term)
   | add(Term, Term)
   | multiply(Term, Term)
   | let(name: Text, value: Term, body: Term)
@@ -13,6 +14,7 @@ Term is Shown {
     match self {
       :number(value) => "{value}"
       :variable(name) => name
+      :negate(inner) => "-{operand(inner)}"
       :add(left, right) => "{operand(left)} + {operand(right)}"
       :multiply(left, right) => "{operand(left)} * {operand(right)}"
       :let(name, value, body) => "let {name} = {value} in {body}"
@@ -38,7 +40,7 @@ pub fn chain_of_sums(sums: Int) -> Term {
   term
 }
 
-// Returns every term with this many operators, and any mix of these leaves.
+// Returns every term with this many binary operators, and any mix of these leaves.
 pub fn terms_with(operators: Int, leaves: List<Term> = [a]) -> List<Term> {
   if operators == 0 { return copy leaves }
   var found = List<Term>()
@@ -54,9 +56,21 @@ pub fn terms_with(operators: Int, leaves: List<Term> = [a]) -> List<Term> {
   found
 }
 
+pub const known_leaves: List<Term> = [:number(0), :number(1), y]
+
+// A generated number or name would hardly ever be one that a test's rules look for.
+pub fn with_known_leaves(term: Term) -> Term {
+  match term {
+    :number(value) => known_leaves[value.floor_mod(2)]
+    :variable(name) => known_leaves[name.size % 3]
+    else => with_children(term, children_of(term).map(with_known_leaves))
+  }
+}
+
 pub fn children_of(term: Term) -> List<Term> {
   match term {
     :number(_) | :variable(_) => []
+    :negate(inner) => [inner]
     :add(first, second) | :multiply(first, second) | :let(_, first, second) => [first, second]
   }
 }
@@ -64,6 +78,7 @@ pub fn children_of(term: Term) -> List<Term> {
 pub fn with_children(term: Term, parts: List<Term>) -> Term {
   match term {
     :number(_) | :variable(_) => term
+    :negate(_) => :negate(parts[0])
     :add(_, _) => :add(parts[0], parts[1])
     :multiply(_, _) => :multiply(parts[0], parts[1])
     :let(name, _, _) => :let(name, parts[0], parts[1])
@@ -80,6 +95,8 @@ pub Children is Traversal<Term> {
     if term is :add(first, second) | :multiply(first, second) | :let(_, first, second) {
       visit(first)
       visit(second)
+    } else if term is :negate(inner) {
+      visit(inner)
     }
   }
 
@@ -87,6 +104,8 @@ pub Children is Traversal<Term> {
     if edit term is :add(first, second) | :multiply(first, second) | :let(_, first, second) {
       change(edit first)
       change(edit second)
+    } else if edit term is :negate(inner) {
+      change(edit inner)
     }
   }
 }

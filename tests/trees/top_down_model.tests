@@ -1,6 +1,8 @@
 // Compares rewriting from the top down with plain recursions, and checks what must always hold.
 import optics { RewriteOrder, TooManyRewrites, Traversal }
-import ./terms { Children, Term, children, children_of, terms_with, with_children, y }
+import ./terms {
+  Children, Term, children, children_of, known_leaves, terms_with, with_children, with_known_leaves,
+}
 
 // Between them, these drop a child, copy one, make work for a parent, go round in circles and fail.
 type Rule = drop_product | add_up | copy_body | swap_lets | refuse_y
@@ -91,17 +93,6 @@ fn expect_done_within_limit(root: Term, rules: [Rule], limit: Int, order: Rewrit
   if done is :tree(tree) { expect is_done(rules, tree) }
 }
 
-const leaves: List<Term> = [:number(0), :number(1), y]
-
-// A generated number or name would hardly ever be one that the rules look for.
-fn with_known_leaves(term: Term) -> Term {
-  match term {
-    :number(value) => leaves[value.floor_mod(2)]
-    :variable(name) => leaves[name.size % 3]
-    else => with_children(term, children_of(term).map(with_known_leaves))
-  }
-}
-
 type Limit = Int where 0 <= it <= 12
 
 test "it agrees with plain recursions" (term: Term, rules: List<Rule>, limit: Limit) {
@@ -120,7 +111,7 @@ test "either order leaves nothing to replace, and keeps to the limit" (
 
 test "all that holds on every term with three operators, at every small limit" {
   limit = each(0..=6)
-  for term in terms_with(3, leaves) {
+  for term in terms_with(3, known_leaves) {
     expect_plain_walks(Children {}, term, Rule.all, limit)
     for order in RewriteOrder.all { expect_done_within_limit(term, Rule.all, limit, order) }
   }
