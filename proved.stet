@@ -10,9 +10,8 @@ import ./optics {
 part proofs/modify
 part proofs/joined_traversals
 part proofs/joined_by_equality
-part proofs/checkers
+part proofs/check_lens_and_prism
 part proofs/check_traversal
-part proofs/kept_targets
 part proofs/trees
 
 // A claim about lawful paths needs a whole that's larger than its part. From Int to Int, no lawful
@@ -99,6 +98,7 @@ pub type OuterLens = FunctionLens<Grid, Row>
 pub type OuterPrism = FunctionPrism<Grid, Row>
 pub type InnerLens = FunctionLens<Row, Int>
 pub type InnerPrism = FunctionPrism<Row, Int>
+pub type InnerTraversal = FunctionTraversal<Row, Int>
 
 proof fn joining_keeps_laws_at<Outer: Traversal<Grid> of Row, Inner: Traversal<Row> of Int>(
   outer: Outer,
@@ -229,36 +229,10 @@ pub proof fn entry_touches_one_key(map: Map<Int, Int>, key: Int, part: Int?, oth
   claim entry.set(map, part).get(other) == if other == key { part } else { map.get(other) }
 }
 
-// A checker doesn't miss these faults in its samples.
-
-pub proof fn check_lens_sees_a_bad_write_back(
-  lens: AnyLens,
-  wholes: List<Int>,
+// What a user gives a checker.
+pub data Samples {
+  wholes: List<Row>,
   parts: List<Int>,
-  whole: Int,
-) {
-  require wholes.has(whole)
-  claim if lens.check_lens(wholes, parts) returns none { lens.set(whole, lens.get(whole)) == whole }
-}
-
-pub proof fn check_prism_sees_a_bad_match(
-  prism: AnyPrism,
-  wholes: List<Int>,
-  parts: List<Int>,
-  whole: Int,
-) {
-  require wholes.has(whole)
-  claim if prism.check_prism(wholes, parts) returns none and prism.first(whole) is some(part) {
-    prism.build(part) == whole
-  }
-}
-
-pub proof fn check_prism_sees_a_bad_build(
-  prism: AnyPrism,
-  wholes: List<Int>,
-  parts: List<Int>,
-  part: Int,
-) {
-  require parts.has(part)
-  claim if prism.check_prism(wholes, parts) returns none { prism.first(prism.build(part)) == part }
+  same_whole: fn(Row, Row) -> Bool,
+  same_part: fn(Int, Int) -> Bool,
 }

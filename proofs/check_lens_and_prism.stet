@@ -1,13 +1,6 @@
-// What the checkers can't miss, and that what they report is real.
+// What `check_lens` and `check_prism` can't miss, and that what they report is real.
 
 part of proved
-
-pub data Samples {
-  wholes: List<Row>,
-  parts: List<Int>,
-  same_whole: fn(Row, Row) -> Bool,
-  same_part: fn(Int, Int) -> Bool,
-}
 
 // The three laws at one whole, by the user's equality, for a path that has at most one target.
 spec fn Samples.laws_hold(
@@ -77,6 +70,40 @@ pub proof fn check_prism_misses_nothing(
   }
 }
 
+// With no equality given, they don't miss these faults by `==`.
+
+pub proof fn check_lens_sees_a_bad_write_back(
+  lens: AnyLens,
+  wholes: List<Int>,
+  parts: List<Int>,
+  whole: Int,
+) {
+  require wholes.has(whole)
+  claim if lens.check_lens(wholes, parts) returns none { lens.set(whole, lens.get(whole)) == whole }
+}
+
+pub proof fn check_prism_sees_a_bad_match(
+  prism: AnyPrism,
+  wholes: List<Int>,
+  parts: List<Int>,
+  whole: Int,
+) {
+  require wholes.has(whole)
+  claim if prism.check_prism(wholes, parts) returns none and prism.first(whole) is some(part) {
+    prism.build(part) == whole
+  }
+}
+
+pub proof fn check_prism_sees_a_bad_build(
+  prism: AnyPrism,
+  wholes: List<Int>,
+  parts: List<Int>,
+  part: Int,
+) {
+  require parts.has(part)
+  claim if prism.check_prism(wholes, parts) returns none { prism.first(prism.build(part)) == part }
+}
+
 // A counterexample is real: its writes come from the samples, making them gives the mismatch that
 // it reports, and the user's equality tells the two sides of that apart.
 
@@ -122,7 +149,8 @@ spec fn Samples.is_reflexive(self) -> Bool {
   every whole: Row { @same_whole(whole, whole) } and every part: Int { @same_part(part, part) }
 }
 
-proof fn check_traversal_is_right(given: Samples, path: any Traversal<Row> of Int) {
+// Both checkers end by calling `check_traversal`. check_traversal.stet covers several targets.
+proof fn faults_are_real_for_at_most_one_target(given: Samples, path: any Traversal<Row> of Int) {
   require given.is_reflexive()
   claim if path.check_traversal(
     given.wholes, given.parts, given.same_whole, given.same_part,
@@ -147,7 +175,7 @@ pub proof fn check_lens_reports_real_faults(given: Samples, lens: InnerLens) {
     given.is_real(lens, fault)
   }
 
-  check_traversal_is_right(given, lens)
+  faults_are_real_for_at_most_one_target(given, lens)
 }
 
 spec fn Samples.is_real_for_prism(
@@ -179,7 +207,7 @@ pub proof fn check_prism_reports_real_faults(given: Samples, prism: InnerPrism) 
     given.is_real_for_prism(prism, fault)
   }
 
-  check_traversal_is_right(given, prism)
+  faults_are_real_for_at_most_one_target(given, prism)
 }
 
 // So a lawful path is never accused.
@@ -204,85 +232,4 @@ pub proof fn a_lawful_prism_passes(given: Samples, prism: InnerPrism) {
   }
 
   check_prism_reports_real_faults(given, prism)
-}
-
-// A path reaches one target twice if two of its positions read the same in every whole that has as
-// many targets as the sample. That's caught, however far apart they are, if any sample part differs
-// from the value there.
-
-pub data Repeat {
-  wholes: List<Row>,
-  parts: List<Int>,
-  whole: Row,
-  part: Int,
-  first: Size,
-  second: Size,
-}
-
-spec fn Repeat.is_in(self, path: any Traversal<Row> of Int) -> Bool {
-  original = path.targets(@whole)
-
-  @wholes.has(@whole)
-    and @parts.has(@part)
-    and @first < @second < original.size
-    and @part != original[@first]
-    and every row: Row {
-      if path.targets(row) returns found {
-        found.size != original.size or found[@first] == found[@second]
-      }
-    }
-}
-
-proof fn a_repeat_is_caught(path: any Traversal<Row> of Int, repeat: Repeat) {
-  require repeat.is_in(path)
-  claim if path.check_traversal(repeat.wholes, repeat.parts) returns verdict { verdict is not none }
-
-  // The split at the highest bit in which the positions differ can't be read back.
-  spec whole = repeat.whole
-  spec original = path.targets(whole)
-  spec bit = (repeat.first ^ repeat.second).bit_width() - 1
-  spec split = optics.Split<Int>.change_second(repeat.part)
-  a_bit_differs(repeat.first, repeat.second, original.size - 1)
-
-  prove if split.at_bit(bit, original) returns written
-      and optics.write(path, whole, written) returns changed
-      and optics.check_read_back(path, whole, written, changed, optics.equal) returns verdict {
-    verdict is not none
-  }
-
-  prove if optics.check_split_writes(
-    path, whole, repeat.parts, optics.equal, optics.equal,
-  ) returns verdict {
-    verdict is not none
-  }
-}
-
-proof fn a_bit_differs(first: Size, second: Size, last: Size) {
-  require first < second <= last
-
-  spec bit = (first ^ second).bit_width() - 1
-  claim 0 <= bit < last.bit_width()
-  claim ((first >> bit) & 1) == 0 and ((second >> bit) & 1) == 1
-}
-
-pub type InnerTraversal = FunctionTraversal<Row, Int>
-
-pub proof fn a_repeat_in_a_traversal_is_caught(path: InnerTraversal, repeat: Repeat) {
-  require repeat.is_in(path)
-  claim if path.check_traversal(repeat.wholes, repeat.parts) returns verdict { verdict is not none }
-
-  a_repeat_is_caught(path, repeat)
-}
-
-pub proof fn a_repeat_in_plus_is_caught(
-  front: InnerTraversal,
-  back: InnerTraversal,
-  repeat: Repeat,
-) {
-  require repeat.is_in(front.plus(back))
-  claim if front.plus(back).check_traversal(repeat.wholes, repeat.parts) returns verdict {
-    verdict is not none
-  }
-
-  a_repeat_is_caught(front.plus(back), repeat)
 }
