@@ -1,4 +1,5 @@
-// This file is only here for its proofs, and the package's users can't import it.
+// This file is only here for its proofs, and the package's users can't import it. It has the
+// definitions that the claims share, and each of its parts has the claims on one subject.
 //
 // A function that's given to a proof here may be any that a user could store. Int, Row and Grid
 // stand for the user's types, whose values the package can only pass along. Their equal values are
@@ -7,7 +8,9 @@ import ./optics {
   Counterexample, FunctionLens, FunctionPrism, FunctionTraversal, Lens, Prism, Traversal,
 }
 
-part proofs/modify
+part proofs/function_paths
+part proofs/ready_made_steps
+part proofs/joined_lenses_and_prisms
 part proofs/joined_traversals
 part proofs/joined_by_equality
 part proofs/check_lens_and_prism
@@ -19,7 +22,13 @@ part proofs/trees
 pub data Row { cells: List<Int> }
 pub data Grid { rows: List<Row> }
 
-// A path does just what its user's functions say.
+pub type OuterLens = FunctionLens<Grid, Row>
+pub type OuterPrism = FunctionPrism<Grid, Row>
+pub type InnerLens = FunctionLens<Row, Int>
+pub type InnerPrism = FunctionPrism<Row, Int>
+pub type InnerTraversal = FunctionTraversal<Row, Int>
+pub type AnyLens = FunctionLens<Int, Int>
+pub type AnyPrism = FunctionPrism<Int, Int>
 
 pub data LensFunctions<Whole: Owned + Copy, Part: Owned + Copy> {
   read_part: fn(Whole) -> Part,
@@ -31,23 +40,80 @@ pub data PrismFunctions<Whole: Owned + Copy, Part: Owned + Copy> {
   from_part: fn(take Part) -> Whole,
 }
 
-pub proof fn a_lens_follows_its_functions(user: LensFunctions<Int, Int>, whole: Int, part: Int) {
-  spec lens = optics.lens(user.read_part, user.with_part)
-
-  claim lens.get(whole) == user.read_part(whole)
-  claim lens.first(whole) == user.read_part(whole)
-  claim lens.set(whole, part) == user.with_part(whole, part)
+pub data TraversalFunctions<Whole: Owned + Copy, Part: Owned + Copy> {
+  list_parts: fn(Whole) -> List<Part>,
+  with_parts: fn(take Whole, take List<Part>) -> Whole,
 }
 
-pub proof fn a_prism_follows_its_functions(user: PrismFunctions<Int, Int>, whole: Int, part: Int) {
-  spec prism = optics.prism(user.match_part, user.from_part)
+// A user's functions, of any of the three kinds.
+pub trait Functions<Whole: Owned + Copy, Part: Owned + Copy> {
+  type Path: Traversal<Whole> of Part
 
-  claim prism.first(whole) == user.match_part(whole)
-  claim prism.build(part) == user.from_part(part)
-  claim if user.match_part(whole) is not none { prism.set(whole, part) == user.from_part(part) }
+  path(self) -> Self.Path
 
-  // This holds even if the functions break the laws.
-  claim if user.match_part(whole) is none { prism.set(whole, part) == whole }
+  // The parts that the functions find in a whole.
+  parts_of(self, whole: Whole) -> List<Part>
+
+  // The whole that they make, given as many parts as they found.
+  rebuilt(self, whole: Whole, parts: List<Part>) -> Whole
+}
+
+LensFunctions<Whole: Owned + Copy, Part: Owned + Copy> is Functions<Whole, Part> {
+  fn path(self) -> FunctionLens<Whole, Part> { optics.lens(@read_part, @with_part) }
+  fn parts_of(self, whole: Whole) -> List<Part> { [@read_part(whole)] }
+
+  fn rebuilt(self, whole: Whole, parts: List<Part>) -> Whole {
+    if parts.is_empty() { whole } else { @with_part(whole, parts[0]) }
+  }
+}
+
+PrismFunctions<Whole: Owned + Copy, Part: Owned + Copy> is Functions<Whole, Part> {
+  fn path(self) -> FunctionPrism<Whole, Part> { optics.prism(@match_part, @from_part) }
+
+  fn parts_of(self, whole: Whole) -> List<Part> {
+    if @match_part(whole) is some(part) { [part] } else { [] }
+  }
+
+  fn rebuilt(self, whole: Whole, parts: List<Part>) -> Whole {
+    if parts.is_empty() { whole } else { @from_part(parts[0]) }
+  }
+}
+
+TraversalFunctions<Whole: Owned + Copy, Part: Owned + Copy> is Functions<Whole, Part> {
+  fn path(self) -> FunctionTraversal<Whole, Part> { optics.traversal(@list_parts, @with_parts) }
+  fn parts_of(self, whole: Whole) -> List<Part> { @list_parts(whole) }
+
+  fn rebuilt(self, whole: Whole, parts: List<Part>) -> Whole {
+    if parts.is_empty() { whole } else { @with_parts(whole, parts) }
+  }
+}
+
+// A call of `set`, or of `modify` with any function that doesn't fail or keep state.
+pub type Write = set(Int) | modify(Change)
+pub data Change { apply: fn(Int) -> Int }
+
+// What the write should make of one target.
+fn Write.applied_to(self, target: Int) -> Int {
+  match self {
+    :set(part) => part
+    :modify(change) => change.apply(target)
+  }
+}
+
+fn Write.through<P: Traversal<Whole> of Int, Whole: Owned + Copy>(
+  self,
+  path: P,
+  whole: Whole,
+) -> Whole {
+  match self {
+    :set(part) => path.set(whole, part)
+    :modify(change) => path.modify(whole, target => change.apply(target))
+  }
+}
+
+// Only the parts change, and each by the write.
+fn after_write<F: Functions<Row, Int>>(user: F, whole: Row, write: Write) -> Row {
+  user.rebuilt(whole, user.parts_of(whole).map(part => write.applied_to(part)))
 }
 
 // The laws of a path that has at most one target.
@@ -90,143 +156,6 @@ spec fn round_trips<Whole: Owned + Copy + Equal, Part: Owned + Copy + Equal>(
   every whole: Whole {
     every part: Part { round_trips_at(prism, whole, part) }
   }
-}
-
-// Joining lawful lenses and prisms gives a lawful path.
-
-pub type OuterLens = FunctionLens<Grid, Row>
-pub type OuterPrism = FunctionPrism<Grid, Row>
-pub type InnerLens = FunctionLens<Row, Int>
-pub type InnerPrism = FunctionPrism<Row, Int>
-pub type InnerTraversal = FunctionTraversal<Row, Int>
-
-proof fn joining_keeps_laws_at<Outer: Traversal<Grid> of Row, Inner: Traversal<Row> of Int>(
-  outer: Outer,
-  inner: Inner,
-  whole: Grid,
-  earlier: Int,
-  later: Int,
-) {
-  require keeps_laws<Grid, Row>(outer), keeps_laws<Row, Int>(inner)
-  claim keeps_laws_at(outer.then(inner), whole, earlier, later)
-
-  prove keeps_laws_at(outer, whole, Row { cells: [] }, Row { cells: [] })
-
-  if outer.first(whole) is some(middle) {
-    prove keeps_laws_at(inner, middle, earlier, later)
-    prove keeps_laws_at(outer, whole, inner.set(middle, earlier), inner.set(middle, later))
-  }
-}
-
-pub proof fn lens_then_lens(
-  outer: OuterLens,
-  inner: InnerLens,
-  whole: Grid,
-  earlier: Int,
-  later: Int,
-) {
-  require keeps_laws<Grid, Row>(outer), keeps_laws<Row, Int>(inner)
-  claim keeps_laws_at(outer.then(inner), whole, earlier, later)
-  claim outer.then(inner).get(whole) == inner.get(outer.get(whole))
-
-  joining_keeps_laws_at(outer, inner, whole, earlier, later)
-}
-
-pub proof fn lens_then_prism(
-  outer: OuterLens,
-  inner: InnerPrism,
-  whole: Grid,
-  earlier: Int,
-  later: Int,
-) {
-  require keeps_laws<Grid, Row>(outer), keeps_laws<Row, Int>(inner)
-  claim keeps_laws_at(outer.then(inner), whole, earlier, later)
-  claim outer.then(inner).first(whole) == inner.first(outer.get(whole))
-
-  joining_keeps_laws_at(outer, inner, whole, earlier, later)
-}
-
-pub proof fn prism_then_lens(
-  outer: OuterPrism,
-  inner: InnerLens,
-  whole: Grid,
-  earlier: Int,
-  later: Int,
-) {
-  require keeps_laws<Grid, Row>(outer), keeps_laws<Row, Int>(inner)
-  claim keeps_laws_at(outer.then(inner), whole, earlier, later)
-  claim outer.then(inner).first(whole) == outer.first(whole).map(middle => inner.get(middle))
-
-  joining_keeps_laws_at(outer, inner, whole, earlier, later)
-}
-
-pub proof fn prism_then_prism(
-  outer: OuterPrism,
-  inner: InnerPrism,
-  whole: Grid,
-  earlier: Int,
-  later: Int,
-) {
-  require keeps_laws<Grid, Row>(outer), keeps_laws<Row, Int>(inner)
-  claim keeps_laws_at(outer.then(inner), whole, earlier, later)
-  claim outer.then(inner).first(whole)
-    == if outer.first(whole) is some(middle) { inner.first(middle) } else { none }
-
-  joining_keeps_laws_at(outer, inner, whole, earlier, later)
-}
-
-pub proof fn joined_prisms_round_trip(
-  outer: OuterPrism,
-  inner: InnerPrism,
-  whole: Grid,
-  part: Int,
-) {
-  require round_trips<Grid, Row>(outer), round_trips<Row, Int>(inner)
-  claim round_trips_at(outer.then(inner), whole, part)
-
-  // The outer prism has to match what the inner one builds.
-  prove round_trips_at(outer, whole, inner.build(part))
-
-  // The inner one has to rebuild what the outer one matched.
-  prove round_trips_at(inner, outer.first(whole) else inner.build(part), part)
-}
-
-// The ready-made steps touch only their targets.
-
-pub type AnyLens = FunctionLens<Int, Int>
-pub type AnyPrism = FunctionPrism<Int, Int>
-
-pub proof fn items_writes_each_item(list: List<Int>, inner: AnyLens, part: Int) {
-  spec items = optics.identity<List<Int>>().items()
-
-  claim items.set(list, part) == list.map(_ => part)
-  claim items.then(inner).set(list, part) == list.map(item => inner.set(item, part))
-}
-
-pub proof fn at_touches_one_item(list: List<Int>, index: Int, part: Int) {
-  spec at = optics.identity<List<Int>>().at(index)
-  spec changed = at.set(list, part)
-
-  claim at.first(list) == list.get(index)
-  claim changed.size == list.size
-  claim every i in 0..list.size {
-    changed[i] == if i == index { part } else { list[i] }
-  }
-}
-
-pub proof fn key_touches_one_value(map: Map<Int, Int>, key: Int, part: Int, other: Int) {
-  spec path = optics.identity<Map<Int, Int>>().key(key)
-
-  claim path.first(map) == map.get(key)
-  claim path.set(map, part).get(other)
-    == if other == key and map.has(key) { part } else { map.get(other) }
-}
-
-pub proof fn entry_touches_one_key(map: Map<Int, Int>, key: Int, part: Int?, other: Int) {
-  spec entry = optics.identity<Map<Int, Int>>().entry(key)
-
-  claim entry.get(map) == map.get(key)
-  claim entry.set(map, part).get(other) == if other == key { part } else { map.get(other) }
 }
 
 // What a user gives a checker.
