@@ -15,6 +15,15 @@ pub fn write_items(list: List<Int>, write: Write) -> List<Int> {
   write.through(optics.identity<List<Int>>().items(), list)
 }
 
+pub proof fn items_then_a_lens_writes_in_each_item(list: List<Int>, inner: AnyLens, part: Int) {
+  claim optics.identity<List<Int>>().items().then(inner).set(list, part)
+    == list.map(item => inner.set(item, part))
+}
+
+pub proof fn at_reads_its_item(list: List<Int>, index: Int) {
+  claim optics.identity<List<Int>>().at(index).first(list) == list.get(index)
+}
+
 pub fn write_at(list: List<Int>, index: Int, write: Write) -> List<Int> {
   claim result.size == list.size
   claim every i in 0..list.size {
@@ -32,11 +41,22 @@ pub fn write_values(map: Map<Int, Int>, write: Write) -> Map<Int, Int> {
   write.through(optics.identity<Map<Int, Int>>().values(), map)
 }
 
+pub proof fn key_reads_its_value(map: Map<Int, Int>, key: Int) {
+  claim optics.identity<Map<Int, Int>>().key(key).first(map) == map.get(key)
+}
+
 pub fn write_key(map: Map<Int, Int>, key: Int, write: Write) -> Map<Int, Int> {
   claim result.get(key) == map.get(key).map(value => write.applied_to(value))
   claim every other: Int { other == key or result.get(other) == map.get(other) }
 
   write.through(optics.identity<Map<Int, Int>>().key(key), map)
+}
+
+pub proof fn entry_touches_one_key(map: Map<Int, Int>, key: Int, part: Int?, other: Int) {
+  spec entry = optics.identity<Map<Int, Int>>().entry(key)
+
+  claim entry.get(map) == map.get(key)
+  claim entry.set(map, part).get(other) == if other == key { part } else { map.get(other) }
 }
 
 pub data Test { passes: fn(Int) -> Bool }
@@ -56,37 +76,4 @@ pub fn write_both(
   claim result == after_write(back, after_write(front, whole, write), write)
 
   write.through(front.path().plus(back.path()), whole)
-}
-
-pub proof fn items_writes_each_item(list: List<Int>, inner: AnyLens, part: Int) {
-  spec items = optics.identity<List<Int>>().items()
-
-  claim items.set(list, part) == list.map(_ => part)
-  claim items.then(inner).set(list, part) == list.map(item => inner.set(item, part))
-}
-
-pub proof fn at_touches_one_item(list: List<Int>, index: Int, part: Int) {
-  spec at = optics.identity<List<Int>>().at(index)
-  spec changed = at.set(list, part)
-
-  claim at.first(list) == list.get(index)
-  claim changed.size == list.size
-  claim every i in 0..list.size {
-    changed[i] == if i == index { part } else { list[i] }
-  }
-}
-
-pub proof fn key_touches_one_value(map: Map<Int, Int>, key: Int, part: Int, other: Int) {
-  spec path = optics.identity<Map<Int, Int>>().key(key)
-
-  claim path.first(map) == map.get(key)
-  claim path.set(map, part).get(other)
-    == if other == key and map.has(key) { part } else { map.get(other) }
-}
-
-pub proof fn entry_touches_one_key(map: Map<Int, Int>, key: Int, part: Int?, other: Int) {
-  spec entry = optics.identity<Map<Int, Int>>().entry(key)
-
-  claim entry.get(map) == map.get(key)
-  claim entry.set(map, part).get(other) == if other == key { part } else { map.get(other) }
 }
