@@ -1,12 +1,25 @@
 # optics
 
-Lenses, prisms and traversals for Stet: composable ways to read and update parts of nested immutable values, with checkers for the laws that keep updates predictable.
+This is a package for Stet programs that read and update parts of deeply nested immutable values, as a game does with its world, or a compiler with its syntax tree.
 
-You write small functions that take one layer of your own type apart and rebuild it. The package turns them into *paths*, which you can join, keep in constants and pass around. To add it to a project, run `stet add DIR me/optics`, where DIR is this folder.
+You write small functions that take one layer of your own type apart and rebuild it. The package turns them into *paths*, which you can join, keep in constants and pass around. A path leads from a *whole* to some of its parts, which are its *targets*. A *lens* leads to a part that's always there, a *prism* to what one case of a variant holds, and a *traversal* to any number of parts. The package also has checkers, which try the laws that keep updates predictable on your samples.
+
+This page starts with ordinary use. Before you work with large values, deep trees or long paths, read [Limits and costs](#limits-and-costs). To learn what you can rely on, read [What's proved](#whats-proved) and [What's only tested](#whats-only-tested).
+
+## Getting started
+
+In an empty folder, make a program and add the package to it. In place of `../optics`, give the folder that this README.md is in.
+
+```sh
+stet new . tool empty
+stet add ../optics me/optics
+```
+
+Replace src/main.stet with this program, which doubles the gold in a chest:
 
 ```stet
 // A path's methods come from these traits, so import the ones that you use by name.
-import me/optics { Descent, Lens, TooManyRewrites, Traversal, lens, prism, traversal }
+import me/optics { Lens, Traversal, lens, prism }
 
 type Loot = gold(Int) | key
 data Chest { label: Text, loot: List<Loot> }
@@ -20,18 +33,66 @@ fn as_gold(coins: Int) -> Loot { :gold(coins) }
 const contents = lens(loot_of, with_loot)
 const all_gold = contents.items().then(prism(gold_in, as_gold))
 
-test "doubling the gold" {
+fn main() {
   chest = Chest { label: "oak", loot: [:gold(5), :key, :gold(1)] }
   richer = all_gold.modify(chest, coins => coins * 2)
-  expect contents.get(richer) == [:gold(10), :key, :gold(2)]
-  expect all_gold.targets(chest) == [5, 1]  // The original hasn't changed.
-  expect all_gold.check_traversal([chest], [0, 7]) is none
+  Console.print("The new chest holds {contents.get(richer)}.")
+  Console.print("The old one's gold is still {all_gold.targets(chest)}.")
 }
 ```
 
-examples/game.stet updates a game's world, and examples/compiler.stet rewrites a syntax tree.
+Then run it:
+
+```sh
+stet run
+```
+
+It prints these lines:
+
+```text
+The new chest holds [gold(10), key, gold(2)].
+The old one's gold is still [5, 1].
+```
+
+The later examples on this page build on that one. To try them, add them to the same file in order, change its import to the line below, and run `stet test`.
+
+```stet
+import me/optics { Descent, Lens, TooManyRewrites, Traversal, lens, prism, traversal }
+```
+
+The package's own folder has two longer programs. There, `stet run examples/game.stet` updates a game's world, and `stet run examples/compiler.stet` rewrites a syntax tree.
+
+## Reading and writing through a path
+
+These are methods of a path:
+
+| Call | What it does |
+|-|-|
+| `get(whole)` | Returns a Lens's target |
+| `build(part)` | Makes a whole from a Prism's part |
+| `first(whole)`, `targets(whole)`, `count(whole)` | Return the first target or none, all of them, or how many there are |
+| `each(whole, visit)` | Shows each target to a closure |
+| `set(whole, part)`, `modify(whole, change)` | Return a new whole, with every target replaced |
+| `update(edit whole, change)` | Edits the targets in a variable of yours |
+
+```stet
+test "reading and writing the gold" {
+  var chest = Chest { label: "oak", loot: [:gold(5), :key, :gold(1)] }
+  expect all_gold.first(chest) == 5 and all_gold.count(chest) == 2
+  expect all_gold.set(chest, 0).loot == [:gold(0), :key, :gold(0)]
+
+  all_gold.update(edit chest, (edit coins) => coins += 1)
+  expect chest.loot == [:gold(6), :key, :gold(2)]
+}
+```
+
+A closure may fail, which stops the call and passes the failure on. `modify` then changes nothing, but `update` may keep some of its edits.
+
+To take a path as a parameter, write its type as `any Traversal<World> of Int`, or the same with Lens or Prism.
 
 ## Making a path
+
+A path starts with one of these calls:
 
 | Call | Kind | Its targets |
 |-|-|-|
@@ -55,77 +116,77 @@ These methods make a longer path:
 | `.frozen()` | Lens | The value in a Frozen |
 | `.filter(test)` | Traversal | The same targets, if they pass the test |
 | `.plus(path)` | Traversal | The same targets, and then those of another path from the same whole |
-| `.anywhere(path)` | Traversal | Given a path from a node to its children, the targets of another path at any depth |
+| `.anywhere(path)` | Traversal | The targets of another path at any depth, given a path from a node to its children |
 
 A path is a Lens if all of its steps are, and a Prism if all of its steps are. Every path is a Traversal. Steps that don't fit together don't compile.
 
-`entry` is lawful by `==`, which ignores a Map's order: a key that you remove and write again moves to the end. A removal takes time in proportion to the Map's size, so remove many keys with `retain`.
+## Checking the laws
 
-Three steps are lawful only with care. A write through `filter` has to leave its targets passing the test. The two sides of `plus` have to reach separate parts, and neither may change which targets the other has, as by writing a field that the other's filter tests. The second side finds its targets after the first has written. `anywhere` has its condition below.
+A path is *lawful* if it keeps the laws below. The compiler can't tell whether your functions do, so try them in a test.
 
-## Long paths
-
-The compiler's time grows steeply with the length of one chain of `plus`. A chain of 48 paths builds in about 6 s, one of 64 in 16 s and one of 96 in a minute, and one of 128 doesn't compile. To avoid that, bracket them in groups of about eight, as in `a.plus(b).plus(c.plus(d))`, or give each group a constant. The targets and their order stay the same, and 48 paths then build in a second, and 128 in 3 s.
-
-A chain of more than about 25 steps that each go deeper, such as `then`, `key` or `filter`, doesn't compile, and the error is `endless-instances`. Group those too, as in `a.then(b).then(c.key("spec"))`.
-
-## When a join is lawful
-
-Joining lawful paths gives a lawful path, **if neither tells apart two values that your equality calls the same.** The package can't know what matters to you. For example, `==` ignores a Map's order, but `values` goes by it. So a lens that sorts a Map is lawful by `==`, and yet joining it to `values` can swap two players' scores:
+`check_lens`, `check_prism` and `check_traversal` are methods of a path. Each takes sample wholes and sample parts, and returns the first `Counterexample` that it finds, or none. **Passing proves nothing about other inputs,** so include the awkward ones. They compare with `==`, unless you pass your own `same_whole` or `same_part`.
 
 ```stet
-type Scores = Map<Text, Int>
-data Game { scores: Scores }
+expect all_gold.check_traversal([Chest { label: "oak", loot: [:gold(5), :key] }], [0, 7]) is none
+```
 
-fn scores_of(game: Game) -> Scores { game.scores }
+These are the laws:
 
-fn with_best_first(_game: Game, take scores: Scores) -> Game {
-  Game { scores: Map.of_pairs(scores.into_list().sorted_by(pair => -pair.1)) }
-}
+- **Every path:** You read back what you wrote, writing back what you read changes nothing, and the later of two writes wins. A value with no target is left alone, restoring the targets undoes a write, and `update` reaches what `each` shows.
+- **A lens** also has exactly one target.
+- **A prism** also has at most one, and matching and building undo each other.
 
-test "a lens that sorts a Map can be joined to a key, but not to the values" {
-  board = lens(scores_of, with_best_first)
-  games = [Game { scores: Map.of_pairs([("ann", 5), ("bob", 1)]) }]
-  upset: Scores = Map.of_pairs([("ann", 5), ("bob", 9)])
-  expect board.check_lens(games, [upset]) is none
-  expect board.key("bob").check_traversal(games, [5, 9]) is none
+A Counterexample has the `law`, the `whole` to start from, the `writes` to make and the `mismatch` that results. It prints as those steps, if your types can be printed.
 
-  // Writing [5, 9] reads back as [9, 5].
-  expect board.values().check_traversal(games, [5, 9])?.mismatch == :targets([5, 9], [9, 5])
+```stet
+fn label_of(chest: Chest) -> Text { chest.label }
+fn with_loud_label(chest: Chest, label: Text) -> Chest { Chest { ..chest, label: label.upper_ascii() } }
 
-  in_order = board.check_lens(games, [upset], same_part: (a, b) => a == b and a.keys() == b.keys())
-  expect in_order?.law == :read_back
+test "a setter that shouts isn't lawful, unless case doesn't matter" {
+  loud = lens(label_of, with_loud_label)
+  chests = [Chest { label: "OAK", loot: [] }]
+  expect loud.check_lens(chests, ["tin"])?.law == :read_back
+  expect loud.check_lens(chests, ["tin"], same_part: (a, b) => a.equals_no_case_ascii(b)) is none
 }
 ```
 
-Those are the two ways for a checker to find it: check the joined path, or check each step by an equality that compares all that the paths can see.
+With several targets, a checker gives any two of your parts to any two targets, in a write that it reads back and then undoes. It does the same with any one part at any target while any other target keeps its value, whichever of them comes first. It doesn't try every mix of your parts, so **it may miss a fault that needs particular parts at three or more targets at once.** It only tries "the later of two writes wins" on writes that give all the targets one part, or deal the parts out in turn.
 
-It may be the first path that tells equal values apart. A lens that stores a Map as a List of its pairs does. Joined to `entry`, removing a key and writing it again gives a different List from just writing it, so the later write doesn't win.
+Your equality has to find each value the same as itself, which `==` doesn't for NaN. A sample that isn't equal to itself is reported as breaking a law, even for a lawful path.
 
-A test that two numbers are close isn't an equality in this sense, since the two paths' errors can add up.
+Stet doesn't interpolate an optional, a list of bytes or `()`, so `"{fault}"` doesn't compile if the part or the whole is one of those. The part of every path that ends in `entry` is an optional. **Call `fault.steps()` instead,** which gives the same steps:
 
-## Using a path
+```stet
+data Bag { counts: Map<Text, Int> }
 
-| Call | What it does |
-|-|-|
-| `get(whole)` | Returns a Lens's target |
-| `build(part)` | Makes a whole from a Prism's part |
-| `first(whole)`, `targets(whole)`, `count(whole)` | Return the first target or none, all of them, or how many there are |
-| `each(whole, visit)` | Shows each target to a closure |
-| `set(whole, part)`, `modify(whole, change)` | Return a new whole, with every target replaced |
-| `update(edit whole, change)` | Edits the targets in a variable of yours |
-| `each_node(root, visit)` | Given a path from a node to its children, visits a whole tree, from the top down |
-| `rewrite(root, rule)` | Given the same, returns the tree with a rule applied once to each node, from the bottom up. A replacement isn't rewritten again |
-| `each_node_in_scope(root, scope, scope_of, visit)`, `rewrite_in_scope(root, scope, scope_of, rule)` | Do the same as those two, and give each node a scope |
-| `rewrite_until_done(root, limit, rule, order)` | Rewrites until the rule has no replacement for any node. The order is `:children_first` if you leave it out, or `:top_down` |
+fn counts_of(bag: Bag) -> Map<Text, Int> { bag.counts }
+fn ignoring_counts(take bag: Bag, _counts: Map<Text, Int>) -> Bag { bag }
 
-A closure may fail, which stops the walk and passes the failure on. `modify` and the rewrites then change nothing, but `update` may keep some of its edits.
-
-To take a path as a parameter, write its type as `any Traversal<World> of Int`, or the same with Lens or Prism.
+test "a setter that ignores its part loses the arrows" {
+  arrows = lens(counts_of, ignoring_counts).entry("arrow")
+  fault = arrows.check_lens([Bag { counts: Map() }], [3]) else panic("it passed")
+  expect fault.steps() == """
+    broken law: you read back what you wrote
+      start with Bag \{ counts: Map \{} }
+      write [some(3)]
+      expected the targets [some(3)]
+      found [none]
+    """
+}
+```
 
 ## Passes over a whole tree
 
-These all start from your path from a node to its children. In this one, a let's children are its value and then its body:
+These are methods of your path from a node to its children. As with `modify`, a closure's failure is passed on, and a rewrite then changes nothing.
+
+| Call | What it does |
+|-|-|
+| `each_node(root, visit)` | Visits a whole tree, from the top down |
+| `rewrite(root, rule)` | Returns the tree with a rule applied once to each node, from the bottom up. A replacement isn't rewritten again |
+| `each_node_in_scope(root, scope, scope_of, visit)`, `rewrite_in_scope(root, scope, scope_of, rule)` | Do the same as those two, and give each node a scope |
+| `rewrite_until_done(root, limit, rule, order)` | Rewrites until the rule has no replacement for any node. The order is `:children_first` if you leave it out, or `:top_down` |
+
+A rule returns a node's replacement, or none to keep the node. The examples use the path below, in which a let's children are its value and then its body:
 
 ```stet
 type Term = number(Int) | variable(Text) | add(Term, Term) | let(Text, Term, Term)
@@ -140,6 +201,9 @@ fn with_children(term: Term, parts: List<Term>) -> Term {
 
 const children = traversal(children_of, with_children)
 const x = Term.variable("x")
+
+expect children.rewrite(:add(x, x), term => if term == x { :number(1) } else { none })
+  == :add(:number(1), :number(1))
 ```
 
 **Any depth.** `children.anywhere(path)` is a traversal from the root. If `path` has targets in a node, the root included, those are the targets, and nothing below that node is searched. Otherwise it goes on to the node's children, in order. What you write isn't searched.
@@ -167,7 +231,7 @@ fn three_for_x(term: Term, is_bound: Bool) -> Term? { if term == x and not is_bo
 expect children.rewrite_in_scope(:let("x", x, x), false, binds_x, three_for_x) == :let("x", :number(3), x)
 ```
 
-**Say `:inherit` wherever a scope is unchanged,** since each `:enter` makes a scope of its own, even from the parent's. A visit holds one of those for each level above it. A rewrite holds one for every child of each node above it, because it asks for them all before it changes any. So if 10,000 children each `:enter` a Set of 10,000 names, a rewrite takes 3 s and 7 GB, against 1 ms and 13 MB if they inherit it. Where many children need different scopes, put the large part that they share in a `Frozen`, and keep what each one adds beside that.
+Say `:inherit` wherever a scope is unchanged, since each `:enter` makes a scope of its own, even from the parent's.
 
 **Until done.** By default, `rewrite_until_done` finishes a node's children first, in order, and then tries the rule on the node. It treats a replacement in the same way, children first. The limit is 0 or more, and counts the replacements in the whole tree, even those equal to what they replace. Using exactly the limit succeeds, and one more fails with `TooManyRewrites`.
 
@@ -203,11 +267,11 @@ That walk can leave a parent with a replacement, as `(1 + 2) + 3` leaves `3 + 3`
 
 In either order, a rule's own failure is passed on as it is. If your rule calls `rewrite_until_done` itself, catch that call's `TooManyRewrites` inside the rule, since Stet refuses a `catch` that couldn't tell the two apart.
 
-A rule that goes round in circles at one node reaches the limit without using up the stack. But **a tree that grows too deep for the stack panics,** and may do so before it reaches the limit.
+The order can also make a rewrite very slow, as [Limits and costs](#limits-and-costs) explains.
 
 ## A path that never copies
 
-A function that returns a part may have to copy it, and in a tree that can happen again at every level, so that time and memory grow with the square of its depth. For a large part or a deep tree, describe the step with a type, which reaches the part where it lies:
+A function that returns a part may have to copy it. For a large part or a deep tree, describe the step with a type, which reaches the part where it lies:
 
 ```stet
 data Contents {}
@@ -223,62 +287,89 @@ Contents is Traversal<Chest>, Lens<Chest> {
 expect Contents {}.at(0).first(Chest { label: "tin", loot: [:key] }) == :key
 ```
 
-On such a path to children, `anywhere` and the walks with a scope take time in proportion to the nodes that they reach, apart from your own functions. As with any update, a tree that you go on holding is copied once.
+Say `Lens` only if there's always exactly one target, since `get` panics if it finds none. A `Prism` also needs a `build`.
+
+## Keeping a path lawful
+
+Three steps are lawful only with care. A write through `filter` has to leave its targets passing the test. The two sides of `plus` have to reach separate parts, and neither may change which targets the other has, as by writing a field that the other's filter tests. The second side finds its targets after the first has written. `anywhere` has its condition in [Passes over a whole tree](#passes-over-a-whole-tree).
+
+`entry` is lawful by `==`, which ignores a Map's order: a key that you remove and write again moves to the end.
+
+Joining lawful paths gives a lawful path, **if neither tells apart two values that your equality calls the same.** The package can't know what matters to you. For example, `==` ignores a Map's order, but `values` goes by it. So a lens that sorts a Map is lawful by `==`, and yet joining it to `values` can swap two players' scores:
+
+```stet
+type Scores = Map<Text, Int>
+data Game { scores: Scores }
+
+fn scores_of(game: Game) -> Scores { game.scores }
+
+fn with_best_first(_game: Game, take scores: Scores) -> Game {
+  Game { scores: Map.of_pairs(scores.into_list().sorted_by(pair => -pair.1)) }
+}
+
+test "a lens that sorts a Map can be joined to a key, but not to the values" {
+  board = lens(scores_of, with_best_first)
+  games = [Game { scores: Map.of_pairs([("ann", 5), ("bob", 1)]) }]
+  upset: Scores = Map.of_pairs([("ann", 5), ("bob", 9)])
+  expect board.check_lens(games, [upset]) is none
+  expect board.key("bob").check_traversal(games, [5, 9]) is none
+
+  // Writing [5, 9] reads back as [9, 5].
+  expect board.values().check_traversal(games, [5, 9])?.mismatch == :targets([5, 9], [9, 5])
+
+  in_order = board.check_lens(games, [upset], same_part: (a, b) => a == b and a.keys() == b.keys())
+  expect in_order?.law == :read_back
+}
+```
+
+Those are the two ways for a checker to find it: check the joined path, or check each step by an equality that compares all that the paths can see.
+
+It may be the first path that tells equal values apart. A lens that stores a Map as a List of its pairs does. Joined to `entry`, removing a key and writing it again gives a different List from just writing it, so the later write doesn't win.
+
+A test that two numbers are close isn't an equality in this sense, since the two paths' errors can add up.
+
+## Limits and costs
+
+The times here are rough. Those of running code are for a built program.
+
+### Copying
+
+A path that's made from functions may copy the parts that it reads. In a tree, that can happen again at every level, so that time and memory grow with the square of its depth. On [a path that never copies](#a-path-that-never-copies), `anywhere` and the walks with a scope take time in proportion to the nodes that they reach, apart from your own functions. As with any update, a tree that you go on holding is copied once.
 
 In a built program, the ready-made steps don't copy what they pass through. The exception is `frozen`, whose update copies a value that's shared, even if it changes nothing, or wherever `Frozen.into_owned` would. So a `rewrite` through `frozen` doesn't keep shared subtrees shared, even where the rule changes nothing. That can take exponential time and memory: a tree of 20 levels that shares both children at each grows to two million nodes, which take 85 MB even if they hold nothing else.
 
-Say `Lens` only if there's always exactly one target, since `get` panics if it finds none. A `Prism` also needs a `build`.
+Removing a key through `entry` takes time in proportion to the Map's size, so remove many keys with `retain`.
 
-## Checking the laws
+### The order of a rewrite
 
-`check_lens`, `check_prism` and `check_traversal` are methods of a path. Each takes sample wholes and sample parts, and returns the first `Counterexample` that it finds, or none. **Passing proves nothing about other inputs,** so include the awkward ones. They compare with `==`, unless you pass your own `same_whole` or `same_part`.
+A rule copies any child that it keeps, so **the wrong order can make `rewrite_until_done` very slow, even on a path that never copies.** Neither order is always the faster one, so time both on a large tree.
 
-- **Every path:** You read back what you wrote, writing back what you read changes nothing, and the later of two writes wins. A value with no target is left alone, restoring the targets undoes a write, and `update` reaches what `each` shows.
-- **A lens** also has exactly one target.
-- **A prism** also has at most one, and matching and building undo each other.
+| Rule | Tree | Children first | From the top down |
+|-|-|-|-|
+| `regrouped`, above | A chain of 1,000 sums | 20 s | 0.1 s |
+| Turning `p * 1` into `p` | 10,000 levels of `((a * 1) * 1) * …` | 0.01 s | 4 s |
 
-With several targets, a checker gives any two of your parts to any two targets, in a write that it reads back and then undoes. It does the same with any one part at any target while any other target keeps its value, whichever of them comes first. It doesn't try every mix of your parts, so **it may miss a fault that needs particular parts at three or more targets at once.** It only tries "the later of two writes wins" on writes that give all the targets one part, or deal the parts out in turn. Its time grows with the square of the number of parts, and as n log n for n targets.
+### Large scopes
 
-Your equality has to find each value the same as itself, which `==` doesn't for NaN. A sample that isn't equal to itself is reported as breaking a law, even for a lawful path.
+Each `:enter` makes a scope of its own. A visit holds one of those for each level above it. A rewrite holds one for every child of each node above it, because it asks for them all before it changes any. So if 10,000 children each `:enter` a Set of 10,000 names, a rewrite takes 3 s and 7 GB, against 1 ms and 13 MB if they inherit it. Where many children need different scopes, put the large part that they share in a `Frozen`, and keep what each one adds beside that.
 
-A Counterexample has the `law`, the `whole` to start from, the `writes` to make and the `mismatch` that results. It prints as those steps, if your types can be printed.
+### Deep trees
 
-```stet
-fn label_of(chest: Chest) -> Text { chest.label }
-fn with_loud_label(chest: Chest, label: Text) -> Chest { Chest { ..chest, label: label.upper_ascii() } }
+The tree walks and `anywhere` are recursive, so **a tree that's too deep for the stack panics.** They're tested to 10,000 levels, on a path that never copies. In `rewrite_until_done`, a rule that goes round in circles at one node reaches the limit without using up the stack. But a rule that keeps making the tree deeper may panic before it reaches the limit.
 
-test "a setter that shouts isn't lawful, unless case doesn't matter" {
-  loud = lens(label_of, with_loud_label)
-  chests = [Chest { label: "OAK", loot: [] }]
-  expect loud.check_lens(chests, ["tin"])?.law == :read_back
-  expect loud.check_lens(chests, ["tin"], same_part: (a, b) => a.equals_no_case_ascii(b)) is none
-}
-```
+### Long paths
 
-Stet doesn't interpolate an optional, a list of bytes or `()`, so `"{fault}"` doesn't compile if the part or the whole is one of those. The part of every path that ends in `entry` is an optional. **Call `fault.steps()` instead,** which gives the same steps:
+The compiler's time grows steeply with the length of one chain of `plus`. A chain of 48 paths builds in about 6 s, one of 64 in 16 s and one of 96 in a minute, and one of 128 doesn't compile. To avoid that, bracket them in groups of about eight, as in `a.plus(b).plus(c.plus(d))`, or give each group a constant. The targets and their order stay the same, and 48 paths then build in a second, and 128 in 3 s.
 
-```stet
-data Bag { counts: Map<Text, Int> }
+A chain of more than about 26 steps that each go deeper, such as `then`, `key` or `filter`, doesn't compile, and the error is `endless-instances`. Group those too, as in `a.then(b).then(c.key("spec"))`.
 
-fn counts_of(bag: Bag) -> Map<Text, Int> { bag.counts }
-fn ignoring_counts(take bag: Bag, _counts: Map<Text, Int>) -> Bag { bag }
+### Many samples
 
-test "a setter that ignores its part loses the arrows" {
-  arrows = lens(counts_of, ignoring_counts).entry("arrow")
-  fault = arrows.check_lens([Bag { counts: Map() }], [3]) else panic("it passed")
-  expect fault.steps() == """
-    broken law: you read back what you wrote
-      start with Bag \{ counts: Map \{} }
-      write [some(3)]
-      expected the targets [some(3)]
-      found [none]
-    """
-}
-```
+A checker's time grows with the square of the number of sample parts, and as n log n for n targets.
 
 ## What's proved
 
-The proofs are in proved.stet and proofs/. Here, **a function path** is one that you make with `lens`, `prism` or `traversal`, from any functions. The proofs don't cover a path type of your own.
+The proofs are in proofs/. Here, **a function path** is one that you make with `lens`, `prism` or `traversal`, from any functions. The proofs don't cover a path type of your own.
 
 They're about calls that return, with Int and two records standing in for your types. They cover any function that you give to `modify`, or as a rule, unless it fails or keeps state.
 
@@ -330,4 +421,13 @@ The first three also hold for `plus` of two such paths. The last three assume th
 - That an inherited scope isn't copied. The walks take scopes of types that can't be copied at all.
 - How long a check, a tree walk or a build takes.
 
-`get` checks at run time that a Lens type of your own has a target, and panics if it has none. The tree walks and `anywhere` are recursive, so a tree that's too deep for the stack panics. They're tested to 10,000 levels, on a path that never copies. `rewrite_in_scope` also panics if an unlawful path's `update` reaches more children than its `each` showed.
+`get` checks at run time that a Lens type of your own has a target, and panics if it has none. `rewrite_in_scope` also panics if an unlawful path's `update` reaches more children than its `each` showed.
+
+## Working on the package
+
+In this folder, `stet test` runs the tests, and `stet prove` proves the claims. `stet test --scripts` also runs the scripts in test/, which time built programs and builds.
+
+- optics.stet has the trait that every path meets, and parts/ has the rest of the code.
+- proofs/ has a file of claims for each subject, and proved.stet has the definitions that they share.
+- tests/checkers/ tests the checkers, and tests/trees/ the passes over a whole tree. The tests of the paths themselves are directly in tests/. In all three, a .stet file has helpers that tests share, or else a program that a script times.
+- NOTES.md lists the rules that any change has to keep.
