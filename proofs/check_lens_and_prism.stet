@@ -19,23 +19,6 @@ spec fn Samples.laws_hold(
     and @same_whole(path.set(whole, later), path.set(changed, later))
 }
 
-proof fn check_writes_misses_nothing(
-  given: Samples,
-  path: any Traversal<Row> of Int,
-  whole: Row,
-  earlier: Int,
-  later: Int,
-) {
-  require given.parts.has(earlier), given.parts.has(later), path.first(whole) is not none
-  claim if optics.check_writes(
-    path, whole, given.parts, given.same_whole, given.same_part,
-  ) returns none {
-    path.first(path.set(whole, earlier)) is some(found)
-      and given.same_part(earlier, found)
-      and given.same_whole(path.set(whole, later), path.set(path.set(whole, earlier), later))
-  }
-}
-
 pub proof fn check_lens_misses_nothing(
   given: Samples,
   lens: InnerLens,
@@ -63,10 +46,6 @@ pub proof fn check_prism_misses_nothing(
     given.wholes, given.parts, given.same_whole, given.same_part,
   ) returns none {
     given.laws_hold(prism, whole, earlier, later)
-  }
-
-  if prism.first(whole) is not none {
-    check_writes_misses_nothing(given, prism, whole, earlier, later)
   }
 }
 
