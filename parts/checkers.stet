@@ -196,7 +196,7 @@ fn map_halves<Part: Owned + Copy>(
 }
 
 // How far a write is followed.
-internal type Trial = read_back | read_back_and_undo
+type Trial = read_back | read_back_and_undo
 
 // Tries the writes that treat two targets differently. Their order decides which counterexample a
 // caller gets, so it has to stay.
@@ -240,7 +240,7 @@ internal fn check_split_writes<P: Traversal<Whole>, Whole: Owned + Copy>(
 }
 
 // Tries all the splits at each bit in turn. The targets of `whole` are `original`.
-internal fn check_splits<P: Traversal<Whole>, Whole: Owned + Copy>(
+fn check_splits<P: Traversal<Whole>, Whole: Owned + Copy>(
   path: P,
   whole: Whole,
   original: List<P.Part>,
